@@ -1,0 +1,20 @@
+fn text_of(words: [Word]) -> Text { words.map(word => word.text).join(" ") }
+
+test "at his briefest, with everything unpicked, he greets the room and thanks his mother" {
+  expect text_of(spoken(draft(0), Topic.all))
+    == "Friends, I shall be brief. "
+      + "And finally, my mother, who knitted these trousers. Every word of this is yours, Mum."
+}
+
+test "every notch of rambling adds words, and his mother always comes last" {
+  ramble = each(1..=10)
+  words = draft(ramble)
+  expect words.size > draft(ramble - 1).size
+  expect words == words.sorted_by(word => Int(word.topic))
+  expect words.last()?.text == "Mum."
+}
+
+test "unpicking a paragraph takes out just its words" {
+  text = text_of(spoken(draft(0), [:agent]))
+  expect text.contains("for its rare good taste. My rivals were")
+}
