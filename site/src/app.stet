@@ -1,16 +1,27 @@
+import ./evening_bar { EveningBar }
 import ./lettering { Lettering }
 import ./needlework { Thread }
+import ./sampler
+import ./speech_panel { SpeechPanel }
 
 const title = "And Finally, My Mother"
 
 view Page() {
   <main class="light">
     <header>
-      <h1>
-        <svg viewBox="-3 -22 262 33" role="img" aria-label={title}>
-          <Thread class="wool" d={Lettering(title).path()}/>
-        </svg>
-      </h1>
+      <hgroup>
+        <h1>
+          <svg viewBox="-3 -21 310 31" role="img" aria-label={title}>
+            <Thread d={Lettering(title).path()}/>
+          </svg>
+        </h1>
+        <p>"His speech is stitched from his trousers. She knitted them, and she comes last."</p>
+      </hgroup>
     </header>
+    <div class="panels {sampler.panel.name}">
+      <div></div>
+      <SpeechPanel/>
+    </div>
+    <EveningBar/>
   </main>
 }

@@ -44,14 +44,17 @@ pub table ramble_name(ramble: Ramble) -> Str {
   else  => "unstoppable"
 }
 
-pub data Word { topic: Topic, text: Text, lettering: Lettering }
+// A word's number is its position in the draft.
+pub data Word { key number: Size, topic: Topic, text: Text, lettering: Lettering }
 
 // Every word that's drafted on the cloth, whether or not it's been unpicked since.
 pub fn draft(ramble: Ramble) -> List<Word> {
   var words = List<Word>()
   for (topic, least_ramble, sentence) in sentences {
     if least_ramble > ramble { continue }
-    for text in sentence.words() { words.push(Word { topic, text, lettering: Lettering(text) }) }
+    for text in sentence.words() {
+      words.push(Word { number: words.size, topic, text, lettering: Lettering(text) })
+    }
   }
 
   words

@@ -3,7 +3,7 @@
 import ./thread { Length }
 
 pub type Flare = Int where 0 <= it <= 10
-pub type RowCount = Int where 34 <= it <= 56
+pub type RowCount = Int where 24 <= it <= 45
 pub type Height = Int where 0 <= it <= waist
 
 pub const drainpipes: Flare = 0

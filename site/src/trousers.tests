@@ -8,13 +8,13 @@ test "a row holds ten times the width of the leg at its middle" {
 fn total(flare: Flare, row_count: RowCount) -> Int { Trousers { flare, row_count }.rows().sum() }
 
 test "every notch wider adds thread" {
-  for row_count in 34..=56 {
+  for row_count in 24..=45 {
     for flare in 0..10 { expect total(flare, row_count) < total(flare + 1, row_count) }
   }
 }
 
 test "every notch finer adds thread" {
-  for row_count in 34..56 {
+  for row_count in 24..45 {
     for flare in 0..=10 { expect total(flare, row_count) < total(flare, row_count + 1) }
   }
 }

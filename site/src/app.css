@@ -1,0 +1,28 @@
+main {
+  /* The cloth is only as wide as lets the man, the speech and the slider share one screen. */
+  max-width: clamp(1060px, (100dvh - 190px) * 2.03 + 48px, 1800px);
+  margin: 0 auto;
+  padding: 0.9rem 24px 1.5rem;
+  background: var(--weave), var(--linen);
+  outline: 2px dashed rgb(38 59 94 / 0.4);
+  outline-offset: -8px;
+  box-shadow: 0 0 2rem rgb(0 0 0 / 0.5), inset 0 0 5rem rgb(130 95 40 / 0.14);
+}
+
+header {
+  display: grid;
+  grid-template-columns: 600fr 660fr;
+  align-items: center;
+}
+
+h1 { max-width: 33rem; margin: 0.3rem 1rem 0 0; color: var(--ink); --ply: 1.6px; }
+hgroup p { margin: 0; color: var(--ink); font-size: 1rem; font-style: italic; }
+
+/* These proportions are the widths in layout.stet, so that both panels are drawn to one scale. */
+.panels { display: grid; }
+.panels.beside { grid-template-columns: minmax(0, 600fr) minmax(0, 660fr); }
+
+@media (width < 900px) {
+  main { max-width: 36rem; padding-inline: 12px; outline-offset: -5px; }
+  header { grid-template-columns: 1fr; gap: 0.6rem; margin-bottom: 0.5rem; }
+}

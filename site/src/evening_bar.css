@@ -1,0 +1,34 @@
+.bar {
+  position: sticky;
+  bottom: 0;
+  z-index: 3;
+  display: flex;
+  flex-wrap: wrap;
+  align-items: center;
+  gap: 0 2rem;
+  padding: 0.45rem 1rem;
+  background: var(--tape);
+  outline: var(--tacking);
+  outline-offset: -4px;
+  box-shadow: var(--lift);
+}
+
+label { flex: 1; gap: 0; }
+
+.account {
+  display: flex;
+  align-items: center;
+  gap: 0.75rem;
+  font-size: 0.85rem;
+  line-height: 1.2;
+  text-align: center;
+}
+
+.account b { display: block; color: var(--wool); font-size: 1.25rem; }
+.equals { font-size: 1.25rem; }
+
+@media (width < 900px) {
+  .bar { column-gap: 0.9rem; }
+  .account { flex-basis: 100%; justify-content: center; gap: 0.4rem; font-size: 0.8rem; }
+  .account b, .equals { display: inline; font-size: inherit; }
+}

@@ -1,0 +1,45 @@
+// Where things go on the cloth. It has two panels: the stage, and the speech.
+import ./geometry { Point, point }
+import ./lettering { space_width }
+import ./speech { Topic, Word }
+
+pub const stage_width = 600.0
+pub const stage_height = 620.0
+
+// The speech goes beside the stage, or below it on a narrow screen. Its lines stop short of the
+// panel's edge, to leave a margin for the scissors.
+pub table Panel | width: F64 | line_end: F64 {
+  beside        | 660.0      | 556.0
+  below         | 470.0      | 410.0
+}
+
+const line_start = 10.0
+const line_height = 33.0
+const widest_gap = 30.0
+
+// `starts` has the left end of each word's baseline.
+pub data Layout { starts: List<Point>, height: F64 }
+
+// Lays out a draft, with its paragraphs spread to fill the height of the stage.
+pub fn lay_out(words: [Word], panel: Panel) -> Layout {
+  tight = wrap(words, panel, 0.0)
+  gap = ((stage_height - tight.height) / F64(Topic.all.size - 1)).floor().clamp(10.0, widest_gap)
+  spread = wrap(words, panel, gap)
+  Layout { ..spread, height: max(spread.height, stage_height) }
+}
+
+fn wrap(words: [Word], panel: Panel, paragraph_gap: F64) -> Layout {
+  var starts = List<Point>(), pen = point(line_start, line_height)
+  for i, word in words {
+    if i > 0 and word.topic != words[i - 1].topic {
+      pen = point(line_start, pen.y + line_height + paragraph_gap)
+    } else if pen.x + word.lettering.width > panel.line_end {
+      pen = point(line_start, pen.y + line_height)
+    }
+
+    starts.push(pen)
+    pen.x += word.lettering.width + space_width
+  }
+
+  Layout { starts, height: pen.y + 26.0 }
+}

@@ -1,0 +1,34 @@
+// Helpers that read the drawing back, as someone with a ruler would.
+import test_tabs { BrowserTab, css }
+
+pub const evening_slider = "Drag through the evening"
+
+// The numbers in an attribute, such as a path or a transform.
+pub fn numbers(tab: BrowserTab, selector: Str, attribute: Str) -> List<F64> {
+  text = tab.attribute(css(selector), attribute) else panic("the attribute is missing")
+  var spaced = ""
+  for c in text.chars {
+    spaced.push_char(if c is '0'..='9' | '.' | '-' { c } else { ' ' })
+  }
+
+  spaced.words().list().map(word => word.to_float() else panic("that isn't a number"))
+}
+
+// The millimetres of thread in a path of straight stitches.
+pub fn thread_in(tab: BrowserTab, selector: Str) -> F64 {
+  var units = 0.0
+  for ends in numbers(tab, selector, "d").chunks(4) {
+    units += (ends[2] - ends[0]).hypot(ends[3] - ends[1])
+  }
+
+  units * 3.0
+}
+
+pub fn thread_in_words(tab: BrowserTab) -> F64 {
+  var total = 0.0
+  for i in 0..tab.count(css(".word .strand")) {
+    total += thread_in(tab, ".word:nth-child({i + 1}) .strand")
+  }
+
+  total
+}

@@ -1,0 +1,51 @@
+// What the visitor has chosen, and all that follows from it.
+import ./evening { Evening }
+import ./layout { Panel, lay_out }
+import ./speech { Ramble, Topic }
+import ./thread { Length }
+import ./trousers { Trousers }
+
+// The end is a case of its own, so that it stays the end when the evening grows longer.
+type Bookmark = at(Length) | end
+
+pub var pattern = Trousers { flare: 2, row_count: 32 }
+pub var ramble: Ramble = 7
+pub var unpicked: List<Topic> = []
+
+// The page opens a few sentences in, where it's plain what is going on.
+var bookmark: Bookmark = :at(10_900)
+
+pub live draft = speech.draft(@ramble)
+pub live words = speech.spoken(@draft, @unpicked)
+
+pub live tonight = Evening {
+  rows: @pattern.rows(),
+  words: @words.map(word => word.lettering.length()),
+}
+
+pub live outcome = @tonight.outcome()
+
+pub live said = match @bookmark {
+  :at(length) => min(length, @tonight.length())
+  :end => @tonight.length()
+}
+
+pub live scene = @tonight.scene_at(@said)
+
+pub var panel = fitting_panel()
+pub live lines = lay_out(@draft, @panel)
+
+pub fn go_to(length: Length) {
+  @bookmark = if length >= @tonight.length() { :end } else { :at(length) }
+}
+
+fn fitting_panel() -> Panel {
+  if Window.size().0 < 900 { :below } else { :beside }
+}
+
+task follow_window {
+  loop {
+    await Window.wait_for(["resize"])
+    @panel = fitting_panel()
+  }
+}
