@@ -30,6 +30,14 @@ svg[role="img"] { display: block; width: 100%; overflow: visible; }
 
 .wool { color: var(--wool); }
 
+.pinholes {
+  fill: none;
+  stroke: rgb(110 80 40 / 0.55);
+  stroke-width: 1.4;
+  stroke-linecap: round;
+  stroke-dasharray: 0 6;
+}
+
 /* A slider is a shirt button on a line of stitches, which are filled in as far as `--filled`. */
 input[type="range"] {
   --button:

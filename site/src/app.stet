@@ -3,6 +3,7 @@ import ./lettering { Lettering }
 import ./needlework { Thread }
 import ./sampler
 import ./speech_panel { SpeechPanel }
+import ./stage { Stage }
 
 const title = "And Finally, My Mother"
 
@@ -19,7 +20,7 @@ view Page() {
       </hgroup>
     </header>
     <div class="panels {sampler.panel.name}">
-      <div></div>
+      <Stage/>
       <SpeechPanel/>
     </div>
     <EveningBar/>

@@ -1,5 +1,5 @@
 import test_tabs { css, open_tab, role }
-import ./measuring { evening_slider, thread_in_words }
+import ./measuring { evening_slider, thread_in_trousers, thread_in_words }
 
 with test_tabs
 
@@ -18,4 +18,29 @@ test "dragging through the evening stitches as much as the account says" {
   tab.type(evening_slider, "200")
   expect tab.texts(css(".account b")) == ["19.9 m", "19.9 m"]
   expect (thread_in_words(tab) - 19_980.0).abs() < 200.0
+}
+
+test "measured off the drawing, the trousers lose what the words gain, to within 1%" {
+  (flare, rows) = each(("0", "24"), ("2", "32"), ("10", "45"))
+  tab = open_tab("/")
+  tab.type("Width of the legs", flare)
+  tab.type("Fineness of the knit", rows)
+  tab.type(evening_slider, "0")
+  whole = thread_in_trousers(tab)
+  for notch in ["37", "211", "400"] {
+    tab.type(evening_slider, notch)
+    laid = thread_in_words(tab)
+    expect (whole - thread_in_trousers(tab) - laid).abs() < laid / 100.0
+  }
+}
+
+test "each slider says what it's set to" {
+  tab = open_tab("/")
+  expect tab.texts(css(".reading")) == ["slim", "aran, 32 rows", "long-winded"]
+  tab.type("Width of the legs", "10")
+  tab.type("Fineness of the knit", "45")
+  tab.type("How much he rambles", "0")
+  expect tab.texts(css(".reading")) == ["flares", "fine, 45 rows", "to the point"]
+  expect tab.count(css(".course")) == 45
+  expect tab.count(css(".word")) == 5 + 9 + 5 + 6 + 9 + 10 + 15
 }

@@ -6,6 +6,9 @@ import ./speech { Topic, Word }
 pub const stage_width = 600.0
 pub const stage_height = 620.0
 
+// The man is drawn from this point between his ankles.
+pub const ankles = point(425.0, 548.0)
+
 // The speech goes beside the stage, or below it on a narrow screen. Its lines stop short of the
 // panel's edge, to leave a margin for the scissors.
 pub table Panel | width: F64 | line_end: F64 {

@@ -32,3 +32,13 @@ pub fn thread_in_words(tab: BrowserTab) -> F64 {
 
   total
 }
+
+// As much again is behind him as shows in front.
+pub fn thread_in_trousers(tab: BrowserTab) -> F64 {
+  var total = 0.0
+  for i in 0..tab.count(css(".course")) {
+    total += 2.0 * thread_in(tab, ".course:nth-child({i + 1}) .loops")
+  }
+
+  total
+}

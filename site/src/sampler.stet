@@ -3,7 +3,7 @@ import ./evening { Evening }
 import ./layout { Panel, lay_out }
 import ./speech { Ramble, Topic }
 import ./thread { Length }
-import ./trousers { Trousers }
+import ./trousers { Flare, RowCount, Trousers }
 
 // The end is a case of its own, so that it stays the end when the evening grows longer.
 type Bookmark = at(Length) | end
@@ -34,6 +34,10 @@ pub live scene = @tonight.scene_at(@said)
 
 pub var panel = fitting_panel()
 pub live lines = lay_out(@draft, @panel)
+
+pub fn set_flare(flare: Flare) { @pattern.flare = flare }
+pub fn set_row_count(row_count: RowCount) { @pattern.row_count = row_count }
+pub fn set_ramble(amount: Ramble) { @ramble = amount }
 
 pub fn go_to(length: Length) {
   @bookmark = if length >= @tonight.length() { :end } else { :at(length) }

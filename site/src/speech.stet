@@ -1,7 +1,9 @@
 // What he means to say.
 import ./lettering { Lettering }
 
-pub type Ramble = Int where 0 <= it <= 10
+pub const most_ramble = 10
+
+pub type Ramble = Int where 0 <= it <= most_ramble
 
 // The paragraphs, in order.
 pub table Topic | label: Str      | can_unpick: Bool {

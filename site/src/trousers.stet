@@ -2,12 +2,14 @@
 // millimetres, and heights are measured up from the ankle.
 import ./thread { Length }
 
-pub type Flare = Int where 0 <= it <= 10
-pub type RowCount = Int where 24 <= it <= 45
+pub type Flare = Int where drainpipes <= it <= flares
+pub type RowCount = Int where fewest_rows <= it <= most_rows
 pub type Height = Int where 0 <= it <= waist
 
-pub const drainpipes: Flare = 0
-pub const flares: Flare = 10
+pub const drainpipes = 0
+pub const flares = 10
+pub const fewest_rows = 24
+pub const most_rows = 45
 
 pub const knee = 400
 pub const thigh = 680
@@ -25,6 +27,13 @@ pub table style_name(flare: Flare) -> Str {
   3..=4 => "straight"
   5..=7 => "bootcut"
   else  => "flares"
+}
+
+pub table knit_name(row_count: RowCount) -> Str {
+  24..=29 => "chunky"
+  30..=35 => "aran"
+  36..=40 => "light"
+  else    => "fine"
 }
 
 // The width of one leg, seen from the front.

@@ -1,0 +1,1 @@
+.stage { position: relative; align-self: start; container-type: inline-size; }
