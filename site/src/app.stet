@@ -1,6 +1,6 @@
 import ./evening_bar { EveningBar }
 import ./lettering { Lettering }
-import ./needlework { Thread }
+import ./needlework { Textures, Thread }
 import ./sampler
 import ./speech_panel { SpeechPanel }
 import ./stage { Stage }
@@ -9,6 +9,7 @@ const title = "And Finally, My Mother"
 
 view Page() {
   <main class="light">
+    <Textures/>
     <header>
       <hgroup>
         <h1>

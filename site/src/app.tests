@@ -44,3 +44,20 @@ test "each slider says what it's set to" {
   expect tab.count(css(".course")) == 45
   expect tab.count(css(".word")) == 5 + 9 + 5 + 6 + 9 + 10 + 15
 }
+
+test "he keeps his undershorts all evening, and his dignity at the end" {
+  tab = open_tab("/")
+  for (notch, mood, hems) in [
+    ("0", "assured", "his hems at his ankles"),
+    ("200", "puzzled", "his hems on his thighs"),
+    ("390", "anxious", "a scrap of trousers above his undershorts"),
+    ("400", "dignified", "only his undershorts and his dignity"),
+  ] {
+    tab.type(evening_slider, notch)
+    expect tab.attribute(css(".man"), "data-mood") == mood
+    expect tab.is_visible(role(:img, "A man in a tailcoat at a lectern, with {hems}"))
+    expect tab.is_visible(css(".undershorts"))
+  }
+
+  expect thread_in_trousers(tab) == 0.0
+}

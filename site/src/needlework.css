@@ -24,3 +24,10 @@ path {
   stroke-dashoffset: -1.2;
   transform: translate(-0.2px, -0.2px);
 }
+
+.backstitch { stroke-width: 1.7; stroke-dasharray: 3.4 1.9; }
+
+.upright { fill: url(#upright); }
+.level { fill: url(#level); }
+.rising { fill: url(#rising); }
+.falling { fill: url(#falling); }

@@ -1,4 +1,5 @@
 // What the visitor has chosen, and all that follows from it.
+import ./bearing
 import ./evening { Evening }
 import ./layout { Panel, lay_out }
 import ./speech { Ramble, Topic }
@@ -31,6 +32,8 @@ pub live said = match @bookmark {
 }
 
 pub live scene = @tonight.scene_at(@said)
+pub live hem_height = bearing.hem_height(@scene.hem, @pattern.row_count)
+pub live mood = bearing.mood(@scene)
 
 pub var panel = fitting_panel()
 pub live lines = lay_out(@draft, @panel)

@@ -1,15 +1,28 @@
 // The panel that has the man in it.
+import ./bearing
 import ./knitwear { Knitwear, Pinholes }
 import ./layout { ankles, stage_height, stage_width }
+import ./man { Man }
+import ./sampler
+import ./scenery { Cat, Lectern }
 import ./settings { Settings }
+import ./trousers { waist }
 
 pub view Stage() {
   <section class="stage" aria-label="The stage">
     <Settings/>
-    <svg viewBox="0 0 {stage_width} {stage_height}" role="img" aria-label="The speaker">
+    <svg
+      viewBox="0 0 {stage_width} {stage_height}"
+      role="img"
+      aria-label={bearing.describe(sampler.scene)}
+    >
       <g transform="translate({ankles.svg()})">
         <Pinholes/>
-        <Knitwear/>
+        <Lectern/>
+        <Cat gaze={F64(sampler.hem_height) / F64(waist)}/>
+        <Man mood={sampler.mood} is_mouth_open={bearing.is_mouth_open(sampler.scene)}>
+          <Knitwear/>
+        </Man>
       </g>
     </svg>
   </section>
