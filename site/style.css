@@ -54,6 +54,7 @@ input[type="range"] {
   background:
     repeating-linear-gradient(120deg, var(--ink) 0 4px, #7488ac 5px 6px) 0 50% / var(--filled) 4px no-repeat,
     repeating-linear-gradient(90deg, #7d8a9c 0 6px, transparent 6px 10px) 0 50% / 100% 2px no-repeat;
+  overflow: visible;
   cursor: grab;
 }
 

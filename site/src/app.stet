@@ -4,6 +4,7 @@ import ./needlework { Textures, Thread }
 import ./sampler
 import ./speech_panel { SpeechPanel }
 import ./stage { Stage }
+import ./verdict { Verdict }
 
 const title = "And Finally, My Mother"
 
@@ -19,6 +20,7 @@ view Page() {
         </h1>
         <p>"His speech is stitched from his trousers. She knitted them, and she comes last."</p>
       </hgroup>
+      <Verdict/>
     </header>
     <div class="panels {sampler.panel.name}">
       <Stage/>

@@ -16,6 +16,14 @@ pub table Panel | width: F64 | line_end: F64 {
   below         | 470.0      | 410.0
 }
 
+// Converts a point in the speech's panel to the stage's coordinates.
+pub fn Panel.seen_from_stage(self, at: Point) -> Point {
+  match self {
+    :beside => at + point(stage_width, 0.0)
+    :below => at * (stage_width / @width) + point(0.0, stage_height)
+  }
+}
+
 const line_start = 10.0
 const line_height = 33.0
 const widest_gap = 30.0

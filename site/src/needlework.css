@@ -31,3 +31,7 @@ path {
 .level { fill: url(#level); }
 .rising { fill: url(#rising); }
 .falling { fill: url(#falling); }
+
+.ring { fill: rgb(240 190 70 / 0.35); stroke: var(--gold); stroke-width: 1.7; stroke-dasharray: 3.5 2; }
+.bead { fill: var(--wool); stroke: #5f0f18; }
+.twist { stroke: #f0a39a; stroke-width: 0.9; }

@@ -1,4 +1,5 @@
 // The kinds of stitch that the whole sampler is made from. Their look is in needlework.css.
+import ./geometry { Point }
 
 // A line of thread. The same path is drawn three times, as its shadow, its body and its sheen.
 pub view Thread(d: Str, ...g) {
@@ -48,6 +49,15 @@ pub view Backstitch(floss: Floss, d: Str) {
 pub view FrenchKnot(floss: Floss, x: F64, y: F64, size: F64 = 2.4) {
   <circle cx={x} cy={y} r={size} fill={floss.color} stroke={floss.edge} stroke-width="0.7"/>
   <circle cx={x - size * 0.3} cy={y - size * 0.3} r={size * 0.3} fill="#ffffff80"/>
+}
+
+// Marks where the thread will give out, both in the speech and on the graph.
+pub view EndKnot(at: Point) {
+  <g class="knot" transform="translate({at.svg()})">
+    <circle class="ring" r="10.5"/>
+    <circle class="bead" r="4.8"/>
+    <path class="twist" d="M-3 1a3 3 0 1 1 4 2M-1 0a1.2 1.2 0 1 1 2 0"/>
+  </g>
 }
 
 // Draws its children, and then their reflection.

@@ -1,9 +1,10 @@
 // What the visitor has chosen, and all that follows from it.
 import ./bearing
 import ./evening { Evening }
+import ./geometry { Point }
 import ./layout { Panel, lay_out }
 import ./speech { Ramble, Topic }
-import ./thread { Length }
+import ./thread { Length, Place }
 import ./trousers { Flare, RowCount, Trousers }
 
 // The end is a case of its own, so that it stays the end when the evening grows longer.
@@ -37,6 +38,11 @@ pub live mood = bearing.mood(@scene)
 
 pub var panel = fitting_panel()
 pub live lines = lay_out(@draft, @panel)
+
+pub fn point_in_speech(place: Place) -> Point {
+  word = @words[place.piece]
+  @lines.starts[word.number] + word.lettering.point_at(place.along)
+}
 
 pub fn set_flare(flare: Flare) { @pattern.flare = flare }
 pub fn set_row_count(row_count: RowCount) { @pattern.row_count = row_count }

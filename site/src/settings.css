@@ -1,7 +1,7 @@
 /* The sliders sit in the corner of the stage that's above the graph. */
 .settings {
   position: absolute;
-  inset: 3% 49% 68% 0;
+  inset: 3% 51% 69% 0;
   display: grid;
   align-content: space-between;
 }

@@ -19,7 +19,7 @@ pub table Topic | label: Str      | can_unpick: Bool {
 // Each sentence comes with the least that he has to ramble to say it.
 const sentences: List<(Topic, Ramble, Text)> = [
   (:greeting, 0, "Friends, I shall be brief."),
-  (:greeting, 7, "I was born on a Tuesday."),
+  (:greeting, 7, "I was born at dawn."),
   (:committee, 0, "I thank the committee for its rare good taste."),
   (:committee, 1, "Also the subcommittee, for agreeing."),
   (:committee, 8, "Also Maureen, who had the key."),
@@ -48,6 +48,9 @@ pub table ramble_name(ramble: Ramble) -> Str {
 
 // A word's number is its position in the draft.
 pub data Word { key number: Size, topic: Topic, text: Text, lettering: Lettering }
+
+// The word without its punctuation.
+pub fn Word.bare(self) -> Text { @text.replace(",", "").replace(".", "").replace("?", "") }
 
 // Every word that's drafted on the cloth, whether or not it's been unpicked since.
 pub fn draft(ramble: Ramble) -> List<Word> {

@@ -6,3 +6,5 @@
   stroke-width: 1;
   stroke-linecap: round;
 }
+
+.underline { stroke: var(--gold); stroke-width: 2; stroke-linecap: round; stroke-dasharray: 5 5; }

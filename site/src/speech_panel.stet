@@ -1,8 +1,8 @@
 // The speech, pencilled on the cloth and stitched over as he says it.
-import ./needlework { Thread }
+import ./needlework { EndKnot, Thread }
 import ./sampler
 import ./speech { Word }
-import ./thread { Length }
+import ./thread { Length, Place }
 
 pub view SpeechPanel() {
   <section class="speech" aria-label="The speech">
@@ -12,6 +12,7 @@ pub view SpeechPanel() {
       aria-label={sampler.words.map(word => word.text).join(" ")}
     >
       for i, word in sampler.words { <StitchedWord word={word} laid={sampler.scene.laid[i]}/> }
+      if sampler.outcome is :gives_out(knot, _) { <LastWord knot={knot}/> }
     </svg>
   </section>
 }
@@ -25,4 +26,12 @@ view StitchedWord(word: Word, laid: Length) {
     if not @is_done { <path class="pencil" d={word.lettering.path()}/> }
     if laid > 0 { <Thread class="wool" d={word.lettering.path_to(laid)}/> }
   </g>
+}
+
+// The word where the thread gives out is underlined, and has the knot at the very spot.
+view LastWord(knot: Place) {
+  word = sampler.words[knot.piece]
+
+  <path class="underline" d="M0 8H{word.lettering.width}" transform={placement(word)}/>
+  <EndKnot at={sampler.point_in_speech(knot)}/>
 }

@@ -2,6 +2,7 @@
 import ./bearing
 import ./knitwear { Knitwear, Pinholes }
 import ./layout { ankles, stage_height, stage_width }
+import ./loose_thread { LooseThread }
 import ./man { Man }
 import ./sampler
 import ./scenery { Cat, Lectern }
@@ -25,5 +26,6 @@ pub view Stage() {
         </Man>
       </g>
     </svg>
+    <LooseThread/>
   </section>
 }

@@ -1,0 +1,46 @@
+// The needle, and the thread on its way there from the hem. This is drawn over the stage, and
+// reaches out of it to the speech.
+import ./geometry { Point, point }
+import ./knitting
+import ./layout { ankles, stage_height, stage_width }
+import ./needlework { Thread }
+import ./sampler
+
+const needle_eye = point(17.0, -29.0)
+
+live hem_end = knitting.loose_end(sampler.pattern, sampler.scene).map(end => ankles + end)
+
+live needle_tip =
+  sampler.scene.needle.map(place => sampler.panel.seen_from_stage(sampler.point_in_speech(place)))
+
+pub view LooseThread() {
+  <svg viewBox="0 0 {stage_width} {stage_height}" aria-hidden="true">
+    if @needle_tip is some(tip) {
+      <g class="needle" transform="translate({tip.svg()})">
+        <path class="steel" d="M0 0L16.5-33Q23-39 20.5-30.5Z"/>
+        <path class="eye" d="M16-27.5l2.8-4.8"/>
+      </g>
+    }
+    if @hem_end is some(start) {
+      // Once the speech is over, the thread is snipped and its end dangles.
+      end = @needle_tip.map(tip => tip + needle_eye) else (start + point(9.0, 34.0))
+      <Thread class="loose wool" d={slack_path(start, end)}/>
+    }
+  </svg>
+}
+
+// A thread that sags between two points, and is still kinked near the knitting that it came from.
+fn slack_path(start: Point, end: Point) -> Text {
+  span = start.distance_to(end)
+  sag = point(
+    start.toward(end, 0.45).x,
+    min(max(start.y, end.y) + span * 0.14, max(end.y, stage_height)),
+  )
+  points = List.filled_by(161, step => {
+    along = F64(step) / 160.0
+    kink = (along * span / 2.6).sin() * 3.0 * (1.0 - along).powi(4)
+    start.toward(sag, along).toward(sag.toward(end, along), along) + point(-kink * 0.6, kink)
+  })
+
+  "M{points.map(it => it.svg()).join("L")}"
+}

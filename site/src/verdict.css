@@ -1,0 +1,22 @@
+.verdict {
+  padding: 0.65rem 1rem;
+  background: var(--tape);
+  outline: var(--tacking);
+  outline-offset: -5px;
+  box-shadow: var(--lift);
+  line-height: 1.3;
+  text-align: center;
+  rotate: -0.4deg;
+  transition: background-color 0.3s;
+}
+
+strong { color: var(--wool); font-size: 1.25rem; }
+
+.happy { background: var(--leaf); outline-color: var(--tape); }
+.happy, .happy strong { color: var(--tape); }
+
+/* Its height mustn't follow its words, or a slider below it would move while it's held. */
+@media (width < 1100px) {
+  .verdict { display: grid; align-content: center; height: 4.6rem; padding-block: 0; font-size: 0.9rem; }
+  strong { font-size: 1rem; }
+}

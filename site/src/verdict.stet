@@ -1,0 +1,31 @@
+// The label that says whether the thread will last.
+import ./sampler
+import ./thread { in_words }
+
+// About two rows of the waistband.
+const largest_scrap = 3000
+
+pub view Verdict() {
+  <div class="verdict" class.happy={sampler.outcome is :finishes(_)} role="status">
+    match sampler.outcome {
+      :finishes(spare) => {
+        <strong>{good_news(spare)}</strong>
+        <p>"He thanks his mother in full, and is still wearing {in_words(spare)} of her wool."</p>
+      }
+      :gives_out(knot, short_by) => {
+        word = sampler.words[knot.piece]
+        <strong>"The thread gives out at “{word.bare()}”, {in_words(short_by)} short."</strong>
+        <p>
+          if word.topic == :mother { "So near. " } else { "He never gets to her. " }
+          "Widen the legs, knit them finer or unpick someone."
+        </p>
+      }
+    }
+  </div>
+}
+
+fn good_news(spare: Int) -> Str {
+  if spare == 0 { return "The thread lasts, to the very last stitch." }
+  if spare <= largest_scrap { return "The thread lasts, with a scrap to spare." }
+  "The thread lasts, with plenty to spare."
+}
