@@ -48,6 +48,14 @@ pub fn set_flare(flare: Flare) { @pattern.flare = flare }
 pub fn set_row_count(row_count: RowCount) { @pattern.row_count = row_count }
 pub fn set_ramble(amount: Ramble) { @ramble = amount }
 
+pub fn unpick_or_restore(topic: Topic) {
+  if @unpicked.has(topic) {
+    @unpicked.retain(other => other != topic)
+  } else {
+    @unpicked.push(topic)
+  }
+}
+
 pub fn go_to(length: Length) {
   @bookmark = if length >= @tonight.length() { :end } else { :at(length) }
 }

@@ -1,4 +1,4 @@
-.speech { position: relative; }
+.speech { position: relative; align-self: start; container-type: inline-size; }
 
 .pencil {
   fill: none;
@@ -8,3 +8,34 @@
 }
 
 .underline { stroke: var(--gold); stroke-width: 2; stroke-linecap: round; stroke-dasharray: 5 5; }
+
+/* An unpicked word leaves a hole where each of its stitches began. */
+.unpicked {
+  stroke: rgb(110 80 40 / 0.5);
+  stroke-width: 1.3;
+  stroke-linecap: round;
+  stroke-dasharray: 0 99;
+}
+
+button {
+  position: absolute;
+  right: 0;
+  gap: 0.3em;
+  width: 14cqw;
+  min-height: 2rem;
+  padding: 0;
+  border: var(--tacking);
+  background: var(--tape);
+  color: var(--ink);
+  box-shadow: var(--lift);
+  font-size: 2.4cqw;
+  translate: 0 -50%;
+}
+
+button:hover { background: #f6dfa4; }
+button.restore { border-color: var(--tape); background: var(--ink); color: var(--tape); }
+
+@media (width < 900px) {
+  button { width: 11cqw; min-height: 8.5cqw; font-size: 1rem; }
+  button span { display: none; }
+}

@@ -1,7 +1,9 @@
 // The speech, pencilled on the cloth and stitched over as he says it.
+import icons { Icon }
+import ./mother { Mother, hoop_radius }
 import ./needlework { EndKnot, Thread }
 import ./sampler
-import ./speech { Word }
+import ./speech { Topic, Word }
 import ./thread { Length, Place }
 
 pub view SpeechPanel() {
@@ -13,7 +15,15 @@ pub view SpeechPanel() {
     >
       for i, word in sampler.words { <StitchedWord word={word} laid={sampler.scene.laid[i]}/> }
       if sampler.outcome is :gives_out(knot, _) { <LastWord knot={knot}/> }
+      for word in sampler.draft {
+        if not sampler.unpicked.has(word.topic) { continue }
+        <path class="unpicked" d={word.lettering.path()} transform={placement(word)}/>
+      }
+      <Portrait/>
     </svg>
+    for topic in Topic.all {
+      if topic.can_unpick { <Scissors topic={topic}/> }
+    }
   </section>
 }
 
@@ -34,4 +44,34 @@ view LastWord(knot: Place) {
 
   <path class="underline" d="M0 8H{word.lettering.width}" transform={placement(word)}/>
   <EndKnot at={sampler.point_in_speech(knot)}/>
+}
+
+fn first_baseline(topic: Topic) -> F64 {
+  first = sampler.draft.find_where(word => word.topic == topic) else panic("a paragraph is empty")
+  sampler.lines.starts[first].y
+}
+
+// She takes the place in the margin where the other paragraphs have their scissors.
+view Portrait() {
+  radius = min(hoop_radius, (sampler.panel.width - sampler.panel.line_end) / 2.0)
+  x = sampler.panel.width - radius
+
+  <g transform="translate({x} {first_baseline(:mother) + 6.0}) scale({radius / hoop_radius})">
+    <Mother is_thanked={sampler.scene.needle is none}/>
+  </g>
+}
+
+view Scissors(topic: Topic) {
+  live is_unpicked = sampler.unpicked.has(topic)
+  live verb = if @is_unpicked { "Restore" } else { "Unpick" }
+
+  <button
+    class.restore={@is_unpicked}
+    aria-label="{@verb} {topic.label}"
+    style.top="{(first_baseline(topic) - 6.0) * 100.0 / sampler.lines.height}%"
+    on.click={sampler.unpick_or_restore(topic)}
+  >
+    <Icon name={if @is_unpicked { icons.undo_2 } else { icons.scissors }}/>
+    <span>{@verb}</span>
+  </button>
 }

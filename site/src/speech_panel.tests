@@ -1,0 +1,39 @@
+import test_tabs { css, open_tab }
+import ./measuring { evening_slider, thread_in_words }
+
+with test_tabs
+
+// He starts 6.324 m short. The committee takes 8.197 m, and the agent 6.370.
+test "without the committee, or without the agent, he just reaches her" {
+  (who, spare, laid) = each(("the committee", "1.8 m", 38_097.0), ("the agent", "4 cm", 39_924.0))
+  tab = open_tab("/")
+  tab.click("Unpick {who}")
+  expect tab.has_text(css(".verdict"), "still wearing {spare} of her wool")
+  expect tab.count(css(".heart")) == 0
+
+  tab.type(evening_slider, "400")
+  expect tab.count(css(".heart")) == 2
+  expect (thread_in_words(tab) - laid).abs() < laid / 100.0
+}
+
+test "unpicking leaves holes, and restoring puts everything back" {
+  tab = open_tab("/")
+  before = tab.screen()
+  tab.click("Unpick the agent")
+  expect tab.count(css(".unpicked")) == 5 + 8
+  expect tab.count(css("[data-word='Gerald.']")) == 0
+  tab.click("Restore the agent")
+  expect tab.count(css(".unpicked")) == 0
+  expect tab.count(css("[data-word='Gerald.']")) == 1
+  expect tab.screen() == before
+}
+
+test "thread that's unpicked goes back into the trousers" {
+  tab = open_tab("/")
+  tab.type(evening_slider, "390")
+  for who in ["committee", "agent", "rivals", "teacher", "cat"] { tab.click("Unpick the {who}") }
+
+  // That leaves 4.244 m of greeting, and 8.520 m for his mother. Neither has scissors.
+  expect tab.texts(css(".account b")) == ["12.7 m", "12.7 m"]
+  expect tab.count(css(".speech button")) == 5
+}
