@@ -39,6 +39,10 @@ pub live mood = bearing.mood(@scene)
 pub var panel = fitting_panel()
 pub live lines = lay_out(@draft, @panel)
 
+pub fn tonight_in(flare: Flare) -> Evening {
+  Evening { ..@tonight, rows: Trousers { ..@pattern, flare }.rows() }
+}
+
 pub fn point_in_speech(place: Place) -> Point {
   word = @words[place.piece]
   @lines.starts[word.number] + word.lettering.point_at(place.along)

@@ -1,5 +1,6 @@
 // The panel that has the man in it.
 import ./bearing
+import ./graph { Graph }
 import ./knitwear { Knitwear, Pinholes }
 import ./layout { ankles, stage_height, stage_width }
 import ./loose_thread { LooseThread }
@@ -26,6 +27,7 @@ pub view Stage() {
         </Man>
       </g>
     </svg>
+    <Graph/>
     <LooseThread/>
   </section>
 }

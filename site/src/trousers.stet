@@ -11,6 +11,7 @@ pub const flares = 10
 pub const fewest_rows = 24
 pub const most_rows = 45
 
+pub const shin = 200
 pub const knee = 400
 pub const thigh = 680
 pub const waist = 900
@@ -69,6 +70,13 @@ pub fn Trousers.rows(self) -> List<Length> {
     @row_count,
     row => thread_per_width * leg_width(@flare, middle_of_row(row, @row_count)),
   )
+}
+
+// The thread in the row that covers this height.
+pub fn Trousers.row_at(self, height: Height) -> Length {
+  require height < waist
+
+  @rows()[height * @row_count / waist]
 }
 
 // Widening the legs never costs him thread.

@@ -1,0 +1,77 @@
+import test_tabs { BrowserTab, css, open_tab }
+import ./measuring { evening_slider, numbers }
+
+with test_tabs
+
+// The plot is 282 units wide, from x = 44, and the opening speech takes 46.294 m.
+fn x_for(metres: F64) -> F64 { 44.0 + 282.0 * metres / 46.294 }
+
+fn is_close(a: F64, b: F64) -> Bool { (a - b).abs() < 0.4 }
+
+fn account(tab: BrowserTab) -> Text { tab.texts(css(".account b"))[0] }
+
+test "the man, the graph and the speech show the same moment" {
+  tab = open_tab("/")
+
+  // The first 11 rows hold 10.4 m, so 10.9 m is 11.51 rows of 32, or 107.9 units above the ankle.
+  expect tab.count(css(".loops[d='']")) == 11
+  (x, y) =
+    (numbers(tab, ".now > :first-child", "cx")[0], numbers(tab, ".now > :first-child", "cy")[0])
+  expect is_close(x, x_for(10.9)) and is_close(y, 548.0 - 107.9)
+  expect is_close(numbers(tab, ".loose .strand", "d")[1], y)
+  line = numbers(tab, ".rise .strand", "d")
+  expect is_close(line[line.size - 2], x) and is_close(line[line.size - 1], y)
+
+  // The committee runs from 4.244 m to 12.441 m.
+  expect is_close(numbers(tab, "[data-topic=committee] rect", "x")[0], x_for(4.244))
+  expect is_close(numbers(tab, "[data-topic=agent] rect", "x")[0], x_for(12.441))
+  expect tab.count(css("[data-word='subcommittee,']:not(.done) .strand")) == 1
+}
+
+test "the knot is at the waist, and the bracket runs from drainpipes to flares" {
+  tab = open_tab("/")
+  knot = numbers(tab, ".graph .knot", "transform")
+  expect is_close(knot[0], x_for(39.97)) and knot[1] == 248.0
+  bracket = numbers(tab, ".purchase path", "d")
+  expect is_close(bracket[0], x_for(36.71)) and bracket[3] == 326.0
+
+  tab.type("How much he rambles", "0")
+  expect tab.count(css(".graph .knot, .purchase")) == 0
+}
+
+test "a row at the shin is about half of one at the thigh, until the legs are flared" {
+  tab = open_tab("/")
+  expect tab.texts(css(".pace"))
+    == ["At the thigh, a row lasts 1.7 m", "At the shin, a row lasts 96 cm"]
+  tab.type("Width of the legs", "10")
+  expect tab.texts(css(".pace"))[1] == "At the shin, a row lasts 1.7 m"
+}
+
+test "dragging along the graph moves the evening, as far as the knot, until it's let go" {
+  tab = open_tab("/")
+  tab.point_at(css(".graph"), 185.0, 400.0)
+  expect account(tab) == "10.9 m"
+  tab.pointer_down()
+  expect account(tab) == "23.1 m"
+  tab.point_at(css(".graph"), 500.0, 400.0)
+  expect account(tab) == "39.9 m" and tab.value(evening_slider) == "400"
+  tab.point_at(css(".graph"), 5.0, 400.0)
+  tab.pointer_up()
+  tab.point_at(css(".graph"), 185.0, 400.0)
+  expect account(tab) == "0 cm"
+}
+
+test "a finger that scrolls past the graph leaves the evening alone, and one that slides moves it" {
+  tab = open_tab("/")
+  tab.resize(390, 800)
+  tab.finger_down(css(".graph"), 185.0, 500.0)
+  tab.finger_move(css(".graph"), 185.0, 400.0)
+  tab.finger_up()
+  expect account(tab) == "10.9 m"
+
+  tab.finger_down(css(".graph"), 185.0, 500.0)
+  tab.finger_move(css(".graph"), 330.0, 500.0)
+  tab.cancel_touch()
+  tab.point_at(css(".graph"), 100.0, 500.0)
+  expect account(tab) == "39.9 m"
+}
