@@ -13,6 +13,9 @@
   box-shadow: var(--lift);
 }
 
+button { width: 9.5rem; padding-inline: 0; background: var(--ink); border-color: var(--ink); }
+button:hover { background: #38548a; }
+
 label { flex: 1; gap: 0; }
 
 .account {
@@ -28,7 +31,9 @@ label { flex: 1; gap: 0; }
 .equals { font-size: 1.25rem; }
 
 @media (width < 900px) {
-  .bar { column-gap: 0.9rem; }
+  .bar { column-gap: 0.7rem; padding-inline: 0.7rem; }
+  button { width: 7.6rem; }
+  button, label { font-size: 0.85rem; }
   .account { flex-basis: 100%; justify-content: center; gap: 0.4rem; font-size: 0.8rem; }
   .account b, .equals { display: inline; font-size: inherit; }
 }

@@ -1,4 +1,5 @@
 // The slider that drags through the evening, and the account of the thread.
+import icons { Icon }
 import ./sampler
 import ./thread { in_words }
 
@@ -9,6 +10,7 @@ pub view EveningBar() {
   live notch = (sampler.said * notches + @length / 2) / @length
 
   <section class="bar" aria-label="Time">
+    <PlayButton/>
     <label>
       <span>"Drag through the evening"</span>
       <input
@@ -18,6 +20,7 @@ pub view EveningBar() {
         value={@notch}
         aria-valuetext={position_in_words()}
         style.--filled="{@notch * 100 / notches}%"
+        on.pointerdown={sampler.go_to(sampler.said)}
         on.input={sampler.go_to(value * @length / notches)}
       />
     </label>
@@ -27,6 +30,21 @@ pub view EveningBar() {
       <span><b>{in_words(sampler.scene.laid.sum())}</b>" into the words"</span>
     </p>
   </section>
+}
+
+view PlayButton() {
+  <button class="primary" on.click={sampler.play_or_pause()}>
+    if sampler.is_playing {
+      <Icon name={icons.pause}/>
+      "Pause"
+    } else if sampler.is_over {
+      <Icon name={icons.rotate_ccw}/>
+      "From the top"
+    } else {
+      <Icon name={icons.play}/>
+      "Let him speak"
+    }
+  </button>
 }
 
 fn position_in_words() -> Text {

@@ -7,6 +7,8 @@ import ./speech { Ramble, Topic }
 import ./thread { Length, Place }
 import ./trousers { Flare, RowCount, Trousers }
 
+const mm_per_second = 1000.0
+
 // The end is a case of its own, so that it stays the end when the evening grows longer.
 type Bookmark = at(Length) | end
 
@@ -16,6 +18,7 @@ pub var unpicked: List<Topic> = []
 
 // The page opens a few sentences in, where it's plain what is going on.
 var bookmark: Bookmark = :at(10_900)
+pub var is_playing = false
 
 pub live draft = speech.draft(@ramble)
 pub live words = speech.spoken(@draft, @unpicked)
@@ -32,6 +35,7 @@ pub live said = match @bookmark {
   :end => @tonight.length()
 }
 
+pub live is_over = @said == @tonight.length()
 pub live scene = @tonight.scene_at(@said)
 pub live hem_height = bearing.hem_height(@scene.hem, @pattern.row_count)
 pub live mood = bearing.mood(@scene)
@@ -60,7 +64,34 @@ pub fn unpick_or_restore(topic: Topic) {
   }
 }
 
+// Taking hold of the evening stops it from playing by itself.
 pub fn go_to(length: Length) {
+  @is_playing = false
+  move_bookmark(length)
+}
+
+pub fn play_or_pause() {
+  if @is_over { @bookmark = :at(0) }
+  @is_playing = not @is_playing
+}
+
+task speak {
+  run while @is_playing
+
+  var last_frame = await Window.next_frame()
+  while not @is_over {
+    now = await Window.next_frame()
+
+    // A hidden tab gets no frames, so a long gap counts as a short one.
+    seconds = min(now - last_frame, 250.0) / 1000.0
+    last_frame = now
+    move_bookmark(@said + (seconds * mm_per_second).round().to_int_clamped(low: 0))
+  }
+
+  @is_playing = false
+}
+
+fn move_bookmark(length: Length) {
   @bookmark = if length >= @tonight.length() { :end } else { :at(length) }
 }
 
