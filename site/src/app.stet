@@ -1,6 +1,7 @@
 import ./evening_bar { EveningBar }
 import ./lettering { Lettering }
 import ./needlework { Textures, Thread }
+import ./notes { Notes }
 import ./sampler
 import ./speech_panel { SpeechPanel }
 import ./stage { Stage }
@@ -27,5 +28,6 @@ view Page() {
       <SpeechPanel/>
     </div>
     <EveningBar/>
+    <Notes/>
   </main>
 }
