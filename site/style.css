@@ -3,7 +3,6 @@
 @palette { color: #a8232d; gray: warm }
 
 :root {
-  /* Only thread that belongs to the trousers, and what stands for it, is this red. */
   --wool: #ab1f2b;
   --ink: #263b5e;
   --gold: #c08a1e;

@@ -24,5 +24,8 @@ hgroup p { margin: 0; color: var(--ink); font-size: 1rem; font-style: italic; }
 
 @media (width < 900px) {
   main { max-width: 36rem; padding-inline: 12px; outline-offset: -5px; }
-  header { grid-template-columns: 1fr; gap: 0.6rem; margin-bottom: 0.5rem; }
+  header { display: contents; }
+  hgroup { margin-bottom: 0.6rem; }
+  hgroup p { line-height: 1.25; }
+  .panels { margin-top: 0.6rem; }
 }

@@ -61,3 +61,21 @@ test "he keeps his undershorts all evening, and his dignity at the end" {
 
   expect thread_in_trousers(tab) == 0.0
 }
+
+test "the page fits the window, and the needle finds the knot, at any width" {
+  tab = open_tab("/")
+  tab.type(evening_slider, "400")
+  for width in [320, 390, 899, 900, 1280] {
+    tab.resize(width, 800)
+    expect not tab.overflows_horizontally(css("html"))
+    needle = tab.bounding_box(css(".needle"))
+    knot = tab.bounding_box(css(".speech .bead"))
+    expect knot.x < needle.x < knot.x + knot.width
+    expect knot.y < needle.y + needle.height < knot.y + knot.height
+  }
+}
+
+test "nothing that someone does at random breaks it" {
+  set_time_limit(120s)
+  open_tab("/").run_random_steps(40)
+}

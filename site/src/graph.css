@@ -28,11 +28,12 @@ path { fill: none; stroke: currentColor; stroke-linecap: round; }
 [data-style="drainpipes"] { color: #34678f; }
 [data-style="drainpipes"] text { text-anchor: end; translate: -9px -3px; }
 [data-style="flares"], .purchase { color: var(--leaf); }
-[data-style="flares"] text { translate: -10px 24px; }
+[data-style="flares"] text { translate: -3px 22px; }
 .purchase path { stroke-width: 1.8; stroke-dasharray: 5 2.5; }
 
-.pencil { stroke: var(--wool); opacity: 0.7; }
-.rise { --ply: 3.6px; }
+.pencil { stroke: var(--wool); stroke-width: 1.3; opacity: 0.75; }
+.darning { fill: url(#rising); opacity: 0.3; }
+.rise { --ply: 3.8px; stroke-dasharray: 7.5 99; }
 .level { stroke: var(--gold); stroke-width: 1.7; stroke-dasharray: 5 4; }
 
 @media (width < 900px) {

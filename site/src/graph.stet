@@ -1,10 +1,10 @@
 // The stitched graph. It uses the stage's coordinates, and can be dragged along like the slider.
-import ./geometry { point }
+import ./geometry { Point, point }
 import ./needlework { EndKnot, FrenchKnot, Thread }
 import ./plot { Band, left, right, y_of }
 import ./sampler
 import ./thread { in_words }
-import ./trousers { Flare, drainpipes, flares, knee, shin, style_name, thigh, waist }
+import ./trousers { Flare, Height, drainpipes, flares, knee, shin, style_name, thigh, waist }
 import ./layout { ankles }
 
 const width = 340.0
@@ -39,6 +39,7 @@ pub view Graph() {
     <g>
       for band in plot.bands(sampler.words) { <Paragraph band={band}/> }
     </g>
+    <rect class="darning" x={left} y={top} width={right - left} height={bottom - top}/>
     <Axes/>
     <Comparison flare={drainpipes}/>
     <Comparison flare={flares}/>
@@ -92,19 +93,34 @@ view Purchase() {
   if from < to {
     <g class="purchase">
       <path d="M{from} {top - 3.0}V{top - 11.0}H{to}V{top - 3.0}"/>
-      <text x={from - 6.0} y={top - 8.0} text-anchor="end">"flares buy him this"</text>
+      <text x={from - 13.0} y={top - 8.0} text-anchor="end">"flares buy him this"</text>
     </g>
   }
 }
 
 view Paces() {
-  <text class="pace" transform="translate({left + 6.0} {y_of(thigh) - 24.0})">
-    <tspan>"At the thigh, a row "</tspan>
-    <tspan x="0" dy="1.1em">"lasts {in_words(sampler.pattern.row_at(thigh))}"</tspan>
-  </text>
-  <text class="pace" transform="translate({right - 6.0} {y_of(shin)})" text-anchor="end">
-    <tspan>"At the shin, a row "</tspan>
-    <tspan x="0" dy="1.1em">"lasts {in_words(sampler.pattern.row_at(shin))}"</tspan>
+  // A short speech keeps the lines low, and they'd run through the shin's usual label.
+  live lowest = sampler.tonight_in(flares)
+  live is_corner_free = plot.point_at(@lowest, @lowest.length()).y < y_of(knee) - 20.0
+
+  <Pace part="thigh" height={thigh} at={point(left + 7.0, y_of(thigh) - 24.0)}/>
+  <Pace
+    part="shin"
+    height={shin}
+    at={
+      if @is_corner_free {
+        point(right - 90.0, y_of(shin))
+      } else {
+        point(left + 7.0, y_of(knee) - 24.0)
+      }
+    }
+  />
+}
+
+view Pace(part: Str, height: Height, at: Point) {
+  <text class="pace" transform="translate({at.svg()})">
+    <tspan>"A {part} row "</tspan>
+    <tspan x="0" dy="1.1em">"lasts {in_words(sampler.pattern.row_at(height))}"</tspan>
   </text>
 }
 

@@ -41,10 +41,9 @@ test "the knot is at the waist, and the bracket runs from drainpipes to flares" 
 
 test "a row at the shin is about half of one at the thigh, until the legs are flared" {
   tab = open_tab("/")
-  expect tab.texts(css(".pace"))
-    == ["At the thigh, a row lasts 1.7 m", "At the shin, a row lasts 96 cm"]
+  expect tab.texts(css(".pace")) == ["A thigh row lasts 1.7 m", "A shin row lasts 96 cm"]
   tab.type("Width of the legs", "10")
-  expect tab.texts(css(".pace"))[1] == "At the shin, a row lasts 1.7 m"
+  expect tab.texts(css(".pace"))[1] == "A shin row lasts 1.7 m"
 }
 
 test "dragging along the graph moves the evening, as far as the knot, until it's let go" {

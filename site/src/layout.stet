@@ -26,7 +26,7 @@ pub fn Panel.seen_from_stage(self, at: Point) -> Point {
 
 const line_start = 10.0
 const line_height = 33.0
-const widest_gap = 30.0
+const widest_gap = 42.0
 
 // `starts` has the left end of each word's baseline.
 pub data Layout { starts: List<Point>, height: F64 }
@@ -52,5 +52,5 @@ fn wrap(words: [Word], panel: Panel, paragraph_gap: F64) -> Layout {
     pen.x += word.lettering.width + space_width
   }
 
-  Layout { starts, height: pen.y + 26.0 }
+  Layout { starts, height: pen.y + 30.0 }
 }

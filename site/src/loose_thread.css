@@ -6,6 +6,9 @@ svg {
   overflow: visible;
   pointer-events: none;
   --ply: 1.5px;
+
+  /* In a layer of its own, it can move without the speech under it being painted again. */
+  will-change: transform;
 }
 
 .steel { fill: #c9d0d8; stroke: #4b5563; stroke-width: 0.8; stroke-linejoin: round; }

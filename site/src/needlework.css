@@ -32,6 +32,6 @@ path {
 .rising { fill: url(#rising); }
 .falling { fill: url(#falling); }
 
-.ring { fill: rgb(240 190 70 / 0.35); stroke: var(--gold); stroke-width: 1.7; stroke-dasharray: 3.5 2; }
+.ring { fill: rgb(240 190 70 / 0.18); stroke: var(--gold); stroke-width: 1.7; stroke-dasharray: 3.5 2; }
 .bead { fill: var(--wool); stroke: #5f0f18; }
 .twist { stroke: #f0a39a; stroke-width: 0.9; }

@@ -54,9 +54,9 @@ pub view FrenchKnot(floss: Floss, x: F64, y: F64, size: F64 = 2.4) {
 // Marks where the thread will give out, both in the speech and on the graph.
 pub view EndKnot(at: Point) {
   <g class="knot" transform="translate({at.svg()})">
-    <circle class="ring" r="10.5"/>
-    <circle class="bead" r="4.8"/>
-    <path class="twist" d="M-3 1a3 3 0 1 1 4 2M-1 0a1.2 1.2 0 1 1 2 0"/>
+    <circle class="ring" r="11.5"/>
+    <circle class="bead" r="4"/>
+    <path class="twist" d="M-2.4 1a2.5 2.5 0 1 1 3.4 1.4M-.8 .4a1 1 0 1 1 1.6 0"/>
   </g>
 }
 

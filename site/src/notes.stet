@@ -24,7 +24,7 @@ view PaceNote() {
       if at_shin * 4 <= at_thigh * 3 {
         "So the line climbs steeply to the knee, and then eases off."
       } else {
-        "In legs this wide, the shin lasts about as well as the thigh. Narrow them to see it race."
+        "In legs this wide, the shin lasts nearly as well as the thigh. Narrow them to see it race."
       }
     </p>
   </section>

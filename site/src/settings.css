@@ -12,8 +12,7 @@ span { font-weight: 700; }
 i { font-weight: 400; }
 
 @media (width < 900px) {
-  .settings { inset: 0 49% 63% 0; }
+  .settings { inset: -2rem 51% 66% 0; }
   label { flex-direction: column; line-height: 1; }
   label > * { font-size: 3.4cqw; }
-  label input[type="range"] { height: 22px; }
 }

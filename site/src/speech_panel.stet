@@ -56,7 +56,7 @@ view Portrait() {
   radius = min(hoop_radius, (sampler.panel.width - sampler.panel.line_end) / 2.0)
   x = sampler.panel.width - radius
 
-  <g transform="translate({x} {first_baseline(:mother) + 6.0}) scale({radius / hoop_radius})">
+  <g transform="translate({x} {first_baseline(:mother) + 8.0}) scale({radius / hoop_radius})">
     <Mother is_thanked={sampler.scene.needle is none}/>
   </g>
 }

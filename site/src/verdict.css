@@ -20,3 +20,8 @@ strong { color: var(--wool); font-size: 1.25rem; }
   .verdict { display: grid; align-content: center; height: 4.6rem; padding-block: 0; font-size: 0.9rem; }
   strong { font-size: 1rem; }
 }
+
+/* On a phone it stays in sight, so that someone who unpicks a paragraph sees what that did. */
+@media (width < 900px) and (height > 600px) {
+  .verdict { position: sticky; top: 0; z-index: 3; }
+}
