@@ -52,6 +52,9 @@ pub fn Evening.scene_at(self, said: Length) -> Scene {
   claim is_used_up_to(@rows, result.lost, result.loose_end)
   claim is_used_up_to(@words, result.laid, result.needle)
   claim result.hem / steps_per_row == (result.loose_end?.piece else @rows.size)
+  claim if result.loose_end is some(end) {
+    result.hem % steps_per_row == result.lost[end.piece] * steps_per_row / @rows[end.piece]
+  }
 
   // The forecast comes true. At the end of the evening, either the needle is at the knot and the
   // trousers are gone, or every word is stitched and he's wearing what was to spare.

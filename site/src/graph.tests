@@ -8,6 +8,11 @@ fn x_for(metres: F64) -> F64 { 44.0 + 282.0 * metres / 46.294 }
 
 fn is_close(a: F64, b: F64) -> Bool { (a - b).abs() < 0.4 }
 
+fn ends_at(tab: BrowserTab, selector: Str, x: F64, y: F64) -> Bool {
+  line = numbers(tab, selector, "d")
+  is_close(line[line.size - 2], x) and is_close(line[line.size - 1], y)
+}
+
 fn account(tab: BrowserTab) -> Text { tab.texts(css(".account b"))[0] }
 
 test "the man, the graph and the speech show the same moment" {
@@ -19,13 +24,30 @@ test "the man, the graph and the speech show the same moment" {
     (numbers(tab, ".now > :first-child", "cx")[0], numbers(tab, ".now > :first-child", "cy")[0])
   expect is_close(x, x_for(10.9)) and is_close(y, 548.0 - 107.9)
   expect is_close(numbers(tab, ".loose .strand", "d")[1], y)
-  line = numbers(tab, ".rise .strand", "d")
-  expect is_close(line[line.size - 2], x) and is_close(line[line.size - 1], y)
+  expect ends_at(tab, ".rise .strand", x, y)
 
   // The committee runs from 4.244 m to 12.441 m.
   expect is_close(numbers(tab, "[data-topic=committee] rect", "x")[0], x_for(4.244))
   expect is_close(numbers(tab, "[data-topic=agent] rect", "x")[0], x_for(12.441))
   expect tab.count(css("[data-word='subcommittee,']:not(.done) .strand")) == 1
+}
+
+test "the loose thread runs from the last loop to the eye of the needle" {
+  tab = open_tab("/")
+
+  // Row 11 unravels from the left, and has just crossed to the inside of the second leg.
+  expect is_close(numbers(tab, ".loose .strand", "d")[0], 425.0 + 18.5)
+  tip = numbers(tab, ".needle", "transform")
+  expect ends_at(tab, ".loose .strand", tip[0] + 17.0, tip[1] - 29.0)
+}
+
+test "each line ends where its own trousers would leave him" {
+  tab = open_tab("/")
+  expect ends_at(tab, ".graph .pencil", x_for(39.97), 248.0)
+  expect ends_at(tab, "[data-style=drainpipes] path", x_for(36.71), 248.0)
+
+  // Flares have 6.626 m left, which is their top 4.39 rows.
+  expect ends_at(tab, "[data-style=flares] path", 326.0, 248.0 + 4.39 * 300.0 / 32.0)
 }
 
 test "the knot is at the waist, and the bracket runs from drainpipes to flares" {
