@@ -54,6 +54,9 @@ pub fn Word.bare(self) -> Text { @text.replace(",", "").replace(".", "").replace
 
 // Every word that's drafted on the cloth, whether or not it's been unpicked since.
 pub fn draft(ramble: Ramble) -> List<Word> {
+  // A word's place on the cloth is looked up by its number.
+  claim every i in 0..result.size { result[i].number == i }
+
   var words = List<Word>()
   for (topic, least_ramble, sentence) in sentences {
     if least_ramble > ramble { continue }
@@ -67,8 +70,20 @@ pub fn draft(ramble: Ramble) -> List<Word> {
 
 // The words that he'll say, if the thread lasts.
 pub fn spoken(words: [Word], unpicked: [Topic]) -> List<Word> {
-  // Nothing that's unpicked can take away a word of his mother's.
+  // He says the greeting, his mother's paragraph and all that isn't unpicked, in the draft's order,
+  // and nothing else. This doesn't read `can_unpick`, so that a slip in that column is refused too.
+  claim identical(
+    result,
+    words.filter(word => word.topic is :greeting | :mother or not unpicked.has(word.topic)),
+  )
+
+  // Nothing that's unpicked can take away a word of his mother's, or of the greeting.
   claim result.count(word => word.topic == :mother) == words.count(word => word.topic == :mother)
+  claim result.count(word => word.topic == :greeting)
+    == words.count(word => word.topic == :greeting)
+
+  // Nor can it give the last word to anyone else.
+  claim if words.last()?.topic == :mother { result.last()?.topic == :mother }
 
   words.filter(word => not (word.topic.can_unpick and unpicked.has(word.topic)))
 }

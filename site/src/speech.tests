@@ -18,3 +18,10 @@ test "unpicking a paragraph takes out just its words" {
   text = text_of(spoken(draft(0), [:agent]))
   expect text.contains("for its rare good taste. My rivals were")
 }
+
+test "every draft has all seven paragraphs in order, from the greeting to his mother" {
+  words = draft(each(0..=10))
+  expect Topic.all.all(topic => words.any(word => word.topic == topic))
+  expect words == words.sorted_by(word => Int(word.topic))
+  expect words.first()?.topic == :greeting and words.last()?.topic == :mother
+}
