@@ -5,9 +5,20 @@ import ./trousers { knee, thigh, waist }
 pub type Mood = assured | puzzled | anxious | dignified | triumphant
 
 // A hem's height above the ankle, in millimetres.
-pub fn hem_height(hem: Int, row_count: Int) -> Int { hem * waist / (row_count * steps_per_row) }
+pub fn hem_height(hem: Int, row_count: Int) -> Int {
+  // In any knit, it's as far toward his waist as it is through the rows, rounded down.
+  spec top = row_count * steps_per_row
+  claim if 0 <= hem <= top { result * top <= hem * waist < (result + 1) * top }
+  claim if 0 <= hem <= top { 0 <= result <= waist and (result == waist) == (hem == top) }
+
+  hem * waist / (row_count * steps_per_row)
+}
 
 pub fn mood(scene: Scene) -> Mood {
+  // He celebrates only a finished speech, and keeps his composure when the trousers are gone.
+  claim (result == :triumphant) == (scene.needle is none)
+  claim if scene.loose_end is none { result is :dignified | :triumphant }
+
   if scene.needle is none { return :triumphant }
   if scene.loose_end is none { return :dignified }
   height = hem_height(scene.hem, scene.lost.size)

@@ -22,6 +22,13 @@ pub fn Evening.outcome(self) -> Outcome {
     :gives_out(_, short_by) => short_by > 0 and @rows.sum() + short_by == @words.sum()
   }
 
+  // The knot is inside a word, and the speech before it takes all the thread that there is.
+  claim if result is :gives_out(knot, _) {
+    knot.piece < @words.size
+      and knot.along < @words[knot.piece]
+      and @words[..knot.piece].sum() + knot.along == @rows.sum()
+  }
+
   match place_of(@words, @supply()) {
     some(knot) => :gives_out(knot, @need() - @supply())
     none => :finishes(@supply() - @need())
@@ -51,6 +58,11 @@ pub fn Evening.scene_at(self, said: Length) -> Scene {
   claim result.laid.sum() == min(said, min(@rows.sum(), @words.sum()))
   claim is_used_up_to(@rows, result.lost, result.loose_end)
   claim is_used_up_to(@words, result.laid, result.needle)
+
+  // There's a loose end for as long as there are trousers, and a needle while there's more to say.
+  claim (result.loose_end is none) == (result.lost.sum() == @rows.sum())
+  claim (result.needle is none) == (result.laid.sum() == @words.sum())
+
   claim result.hem / steps_per_row == (result.loose_end?.piece else @rows.size)
   claim if result.loose_end is some(end) {
     result.hem % steps_per_row == result.lost[end.piece] * steps_per_row / @rows[end.piece]

@@ -47,6 +47,11 @@ pub fn Lettering.length(self) -> Length { @stitches.sum(stitch => stitch.length)
 
 // The stitches that `laid` millimetres make. The last of them may be only part of a stitch.
 fn Lettering.sewn(self, laid: Length) -> List<Stitch> {
+  // They use all that's laid, and no more. A test shows that no charted stitch is free.
+  claim if @stitches.all(stitch => stitch.length > 0) {
+    result.sum(stitch => stitch.length) == min(laid, @stitches.sum(stitch => stitch.length))
+  }
+
   var sewn = List<Stitch>()
   for i, share in share_out(@stitches.map(stitch => stitch.length), laid) {
     if share == 0 { break }

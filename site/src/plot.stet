@@ -40,12 +40,26 @@ pub fn curve(evening: Evening, said: Length) -> Text {
 pub data Band { key topic: Topic, from: Length, to: Length }
 
 pub fn bands(words: [Word]) -> List<Band> {
+  // Each paragraph that takes thread has a band of just its length, and they lie end to end.
+  claim result.map(band => band.topic) == Topic.all.filter(topic => thread_for(words, topic) > 0)
+  claim every band in result { band.to - band.from == thread_for(words, band.topic) }
+  claim every i in 0..result.size {
+    result[i].from == if i == 0 { 0 } else { result[i - 1].to }
+  }
+
   var found = List<Band>(), from = 0
-  for topic in Topic.all {
+  for at, topic in Topic.all {
+    invariant found.map(band => band.topic)
+      == Topic.all[..at].filter(done => thread_for(words, done) > 0)
+
     length = words.filter(word => word.topic == topic).sum(word => word.lettering.length())
     if length > 0 { found.push(Band { topic, from, to: from + length }) }
     from += length
   }
 
   found
+}
+
+spec fn thread_for(words: [Word], topic: Topic) -> Int {
+  words.filter(word => word.topic == topic).sum(word => word.lettering.length())
 }
