@@ -1,5 +1,5 @@
 import test_tabs { css, open_tab, role }
-import ./measuring { evening_slider, thread_in_trousers, thread_in_words }
+import ./measuring { evening_slider, is_within_bound, thread_in_trousers, thread_in_words }
 
 with test_tabs
 
@@ -20,7 +20,7 @@ test "dragging through the evening stitches as much as the account says" {
   expect (thread_in_words(tab) - 19_980.0).abs() < 200.0
 }
 
-test "measured off the drawing, the trousers lose what the words gain, to within 1%" {
+test "later in the evening, the drawn trousers lose what the words gain, to within 1%" {
   (flare, rows) = each(("0", "24"), ("2", "32"), ("10", "45"))
   tab = open_tab("/")
   tab.type("Width of the legs", flare)
@@ -31,6 +31,17 @@ test "measured off the drawing, the trousers lose what the words gain, to within
     tab.type(evening_slider, notch)
     laid = thread_in_words(tab)
     expect (whole - thread_in_trousers(tab) - laid).abs() < laid / 100.0
+  }
+}
+
+test "in the first few words, where 1% is too little, they agree to within 1% plus 6 mm" {
+  tab = open_tab("/")
+  tab.type(evening_slider, "0")
+  whole = thread_in_trousers(tab)
+  for notch in 1..=12 {
+    tab.type(evening_slider, "{notch}")
+    used = notch * 39_970 / 400
+    expect is_within_bound(whole - thread_in_trousers(tab), thread_in_words(tab), used)
   }
 }
 

@@ -5,7 +5,14 @@ pub const evening_slider = "Drag through the evening"
 
 // The numbers in an attribute, such as a path or a transform.
 pub fn numbers(tab: BrowserTab, selector: Str, attribute: Str) -> List<F64> {
-  text = tab.attribute(css(selector), attribute) else panic("the attribute is missing")
+  numbers_in(attribute_of(tab, selector, attribute))
+}
+
+pub fn attribute_of(tab: BrowserTab, selector: Str, attribute: Str) -> Text {
+  tab.attribute(css(selector), attribute) else panic("the attribute is missing")
+}
+
+fn numbers_in(text: Str) -> List<F64> {
   var spaced = ""
   for c in text.chars {
     spaced.push_char(if c is '0'..='9' | '.' | '-' { c } else { ' ' })
@@ -15,13 +22,15 @@ pub fn numbers(tab: BrowserTab, selector: Str, attribute: Str) -> List<F64> {
 }
 
 // The millimetres of thread in a path of straight stitches.
-pub fn thread_in(tab: BrowserTab, selector: Str) -> F64 {
+pub fn length_of(path: Str) -> F64 {
   var units = 0.0
-  for ends in numbers(tab, selector, "d").chunks(4) {
-    units += (ends[2] - ends[0]).hypot(ends[3] - ends[1])
-  }
+  for ends in numbers_in(path).chunks(4) { units += (ends[2] - ends[0]).hypot(ends[3] - ends[1]) }
 
   units * 3.0
+}
+
+pub fn thread_in(tab: BrowserTab, selector: Str) -> F64 {
+  length_of(attribute_of(tab, selector, "d"))
 }
 
 pub fn thread_in_words(tab: BrowserTab) -> F64 {
@@ -41,4 +50,9 @@ pub fn thread_in_trousers(tab: BrowserTab) -> F64 {
   }
 
   total
+}
+
+// Whether the loops and the stitches agree as README.md promises, once `used` millimetres are gone.
+pub fn is_within_bound(lost: F64, laid: F64, used: Int) -> Bool {
+  (lost - laid).abs() <= F64(used) / 100.0 + 6.0
 }

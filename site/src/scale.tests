@@ -1,0 +1,96 @@
+// The drawn loops and stitches agree to within 1% of the thread that's used, plus 6 mm. A claim on
+// Scene makes their two figures equal, so each drawing is measured against its own figure here, and
+// gets a share of that bound. Moments are whole millimetres, so all of them can be tried.
+import ./knitting { Row }
+import ./measuring { length_of }
+import ./speech { Topic, draft, spoken }
+import ./trousers { Trousers, drainpipes, fewest_rows, flares, most_rows }
+
+// A stitch's cost is rounded to a millimetre, which takes most of the bound.
+fn stitches_match(measured: F64, laid: Int) -> Bool {
+  (measured - F64(laid)).abs() <= 0.008 * F64(laid) + 5.5
+}
+
+// Loops are only off by the rounding of their coordinates. Whole rows get just the rate, since any
+// number of them add up, and the one that's unravelling gets the slack too.
+const loops_rate = 0.002
+const loops_slack = 0.5
+
+fn thread_in_row(pattern: Trousers, number: Int, lost: Int) -> F64 {
+  2.0 * length_of(Row(pattern, number, lost).loops())
+}
+
+fn expect_row_to_lose(pattern: Trousers, number: Int, amounts: [Int]) {
+  whole = thread_in_row(pattern, number, 0)
+  for lost in amounts {
+    measured = whole - thread_in_row(pattern, number, lost)
+    expect (measured - F64(lost)).abs() <= loops_rate * F64(lost) + loops_slack
+  }
+}
+
+fn expect_loops_to_match_throughout(pattern: Trousers) {
+  for number, length in pattern.rows() {
+    expect_row_to_lose(pattern, number, List.filled_by(length + 1, lost => lost))
+  }
+}
+
+fn every_pattern() -> List<Trousers> {
+  var patterns = List<Trousers>()
+  for flare in drainpipes..=flares {
+    for row_count in fewest_rows..=most_rows { patterns.push(Trousers { flare, row_count }) }
+  }
+
+  patterns
+}
+
+fn every_unpicking() -> List<List<Topic>> {
+  var choices: List<List<Topic>> = [[]]
+  for topic in Topic.all {
+    if topic.can_unpick { choices += choices.map(others => others + [topic]) }
+  }
+
+  choices
+}
+
+test "the stitches measure what's laid, at every millimetre of every speech" {
+  set_time_limit(120s)
+  words = draft(each(0..=speech.most_ramble))
+
+  // Each word is measured once for each amount of thread that it can hold.
+  measured = words.map(word => {
+    List.filled_by(word.lettering.length() + 1, laid => length_of(word.lettering.path_to(laid)))
+  })
+
+  for unpicked in every_unpicking() {
+    var laid_before = 0, measured_before = 0.0
+    for word in spoken(words, unpicked) {
+      for laid, length in measured[word.number] {
+        expect stitches_match(measured_before + length, laid_before + laid)
+      }
+
+      laid_before += word.lettering.length()
+      measured_before += measured[word.number][word.lettering.length()]
+    }
+  }
+}
+
+test "in every pair of trousers, each row's loops measure what it holds, and all of them go" {
+  set_time_limit(120s)
+  for pattern in every_pattern() {
+    for number, length in pattern.rows() {
+      expect (thread_in_row(pattern, number, 0) - F64(length)).abs() <= loops_rate * F64(length)
+      expect Row(pattern, number, length).loops() == ""
+
+      // Half way along, the loose end crosses from one leg to the other.
+      half = length / 2
+      expect_row_to_lose(pattern, number, [1, half - 1, half, half + 1, length - 1])
+    }
+  }
+}
+
+// slow/every_pair.sh does the same for all the other pairs.
+test "the loops lose what's pulled, at every millimetre of the smallest, opening and largest pairs" {
+  set_time_limit(120s)
+  (flare, row_count) = each((drainpipes, fewest_rows), (2, 32), (flares, most_rows))
+  expect_loops_to_match_throughout(Trousers { flare, row_count })
+}
