@@ -1,5 +1,6 @@
 // Helpers that read the drawing back, as someone with a ruler would.
 import test_tabs { BrowserTab, css }
+import ./geometry { Point, point }
 
 pub const evening_slider = "Drag through the evening"
 
@@ -55,4 +56,15 @@ pub fn thread_in_trousers(tab: BrowserTab) -> F64 {
 // Whether the loops and the stitches agree as README.md promises, once `used` millimetres are gone.
 pub fn is_within_bound(lost: F64, laid: F64, used: Int) -> Bool {
   (lost - laid).abs() <= F64(used) / 100.0 + 6.0
+}
+
+// The points of a path whose commands all take an x and a y, or the one point of a translation.
+pub fn points(tab: BrowserTab, selector: Str, attribute: Str) -> List<Point> {
+  numbers(tab, selector, attribute).chunks(2).map(pair => point(pair[0], pair[1]))
+}
+
+pub fn position_of(tab: BrowserTab, selector: Str) -> Point { points(tab, selector, "transform")[0] }
+
+pub fn end_of(tab: BrowserTab, selector: Str) -> Point {
+  points(tab, selector, "d").last() else panic("the path is empty")
 }

@@ -1,0 +1,67 @@
+// A plain model of a visit to the page. It shares the draft, the cost of a word and the length of a
+// row with the page, since scale.tests measures those, and works out all the rest for itself.
+import test_tabs { BrowserTab }
+import ./measuring { evening_slider }
+import ./speech { Ramble, Topic, Word, draft }
+import ./trousers { Flare, RowCount, Trousers }
+
+pub type Notch = Int where 0 <= it <= 400
+pub type Unpickable = Topic where it != :greeting and it != :mother
+
+pub type Step = widen(Flare) | knit(RowCount) | ramble(Ramble) | snip(Unpickable) | drag(Notch)
+
+// `place` is how far the evening has been dragged, or none if that's to its end.
+pub data Visit {
+  flare: Flare = 2,
+  row_count: RowCount = 32,
+  ramble: Ramble = 7,
+  unpicked: List<Topic> = [],
+  place: Int? = 10_900,
+}
+
+// Takes a step both on the page and in the model.
+pub fn Visit.take_step(edit self, tab: BrowserTab, step: Step) {
+  match step {
+    :widen(flare) => {
+      tab.type("Width of the legs", "{flare}")
+      @flare = flare
+    }
+    :knit(row_count) => {
+      tab.type("Fineness of the knit", "{row_count}")
+      @row_count = row_count
+    }
+    :ramble(amount) => {
+      tab.type("How much he rambles", "{amount}")
+      @ramble = amount
+    }
+    :snip(topic) if @unpicked.has(topic) => {
+      tab.click("Restore the {topic.name}")
+      @unpicked.retain(other => other != topic)
+    }
+    :snip(topic) => {
+      tab.click("Unpick the {topic.name}")
+      @unpicked.push(topic)
+    }
+    :drag(notch) => {
+      tab.type(evening_slider, "{notch}")
+      @place = if notch == 400 { none } else { notch * @length() / 400 }
+    }
+  }
+}
+
+pub fn Visit.words(self) -> List<Word> { draft(@ramble).filter(word => not @unpicked.has(word.topic)) }
+pub fn Visit.costs(self) -> List<Int> { @words().map(word => Int(word.lettering.length())) }
+
+pub fn Visit.rows(self) -> List<Int> {
+  Trousers { flare: @flare, row_count: @row_count }.rows().map(row => Int(row))
+}
+
+pub fn Visit.length(self) -> Int { min(@rows().sum(), @costs().sum()) }
+pub fn Visit.said(self) -> Int { min(@place else @length(), @length()) }
+
+// How many of the pieces `thread` millimetres complete, and how much goes into the next.
+pub fn count_off(pieces: [Int], thread: Int) -> (Int, Int) {
+  var whole = 0
+  while whole < pieces.size and pieces[..whole + 1].sum() <= thread { whole += 1 }
+  (whole, thread - pieces[..whole].sum())
+}
