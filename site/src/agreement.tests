@@ -1,7 +1,11 @@
 // After each step of a visit, the drawing is read back and compared with the model in visit.tests.
-import test_tabs { BrowserTab, css, open_tab }
+import test_tabs { BrowserTab, css, open_tab, wait }
 import ./geometry { Point, point }
-import ./measuring { end_of, points, position_of }
+import ./measuring {
+  end_of, evening_slider, numbers, points, position_of, thread_in, thread_in_trousers,
+  thread_in_words,
+}
+import ./scale { loops_match, stitches_match }
 import ./speech { Topic }
 import ./thread { in_words }
 import ./visit { Step, Visit, count_off }
@@ -65,7 +69,114 @@ fn spot_along(holes: [Point], stitches: [Int], thread: Int) -> Point {
   holes[2 * sewn].toward(holes[2 * sewn + 1], F64(rest) / F64(stitches[sewn]))
 }
 
+// His ankles are at (425, 548), and his waist is 300 units above them.
+const ankles = point(425.0, 548.0)
+
+fn hem_level(rows: [Int], thread: Int) -> F64 {
+  (gone, along) = count_off(rows, thread)
+  part = if along > 0 { F64(along) / F64(rows[gone]) } else { 0.0 }
+  ankles.y - 300.0 * (F64(gone) + part) / F64(rows.size)
+}
+
+fn check_man(tab: BrowserTab, visit: Visit) {
+  rows = visit.rows()
+  (gone, along) = count_off(rows, visit.said())
+  expect tab.count(css(".course")) == rows.size
+  expect tab.count(css(".loops[d='']")) == gone
+  expect tab.count(css(".course:nth-child(-n+{gone}) > :not([d=''])")) == 0
+  expect tab.count(css(".loose")) == if gone < rows.size { 1 } else { 0 }
+
+  is_finished = visit.said() == visit.costs().sum()
+  mood = tab.attribute(css(".man"), "data-mood")
+  expect (mood == "triumphant") == is_finished
+  expect (mood == "dignified") == (gone == rows.size and not is_finished)
+  if gone == rows.size { return }
+
+  // The lowest row has what's left of it, and the loose thread leaves from its first loop.
+  lowest = ".course:nth-child({gone + 1}) .loops"
+  expect loops_match(2.0 * thread_in(tab, lowest), rows[gone] - along)
+  row_height = 300.0 / F64(rows.size)
+  first_loop = ankles + points(tab, lowest, "d")[0]
+  start = points(tab, ".loose .strand", "d")[0]
+  expect is_plotted_at(start, point(first_loop.x, ankles.y - (F64(gone) + 0.5) * row_height))
+  expect (first_loop.y - start.y).abs() < 0.52 * row_height
+  if not is_finished {
+    eye = position_of(tab, ".needle") + point(17.0, -29.0)
+    expect is_same_spot(end_of(tab, ".loose .strand"), eye)
+  }
+}
+
+// The plot is 282 units wide, from x = 44, and spans the whole speech.
+fn plotted(rows: [Int], need: Int, thread: Int) -> Point {
+  point(44.0 + 282.0 * F64(thread) / F64(need), hem_level(rows, thread))
+}
+
+// A height is rounded down to a thousandth of a row and then to a millimetre. That loses under
+// 1.04 mm, or 0.346 units, and writing the point down can add 0.005.
+fn is_plotted_at(drawn: Point, exact: Point) -> Bool {
+  (drawn.x - exact.x).abs() < 0.02 and -0.01 < drawn.y - exact.y < 0.351
+}
+
+// A line has a stitch for each row that `thread` millimetres reach.
+fn check_line(tab: BrowserTab, selector: Str, visit: Visit, thread: Int) {
+  (rows, need) = (visit.rows(), visit.costs().sum())
+  (gone, along) = count_off(rows, thread)
+  holes = points(tab, selector, "d")
+  expect holes.size == 2 * (gone + min(along, 1))
+  for i, hole in holes {
+    expect is_plotted_at(hole, plotted(rows, need, min(rows[..(i + 1) / 2].sum(), thread)))
+  }
+}
+
+fn marker(tab: BrowserTab) -> Point {
+  bead = ".now > :first-child"
+  point(numbers(tab, bead, "cx")[0], numbers(tab, bead, "cy")[0])
+}
+
+fn check_graph(tab: BrowserTab, visit: Visit) {
+  (rows, need) = (visit.rows(), visit.costs().sum())
+  expect is_plotted_at(marker(tab), plotted(rows, need, visit.said()))
+  expect (numbers(tab, ".graph .level", "d")[1] - marker(tab).y).abs() < 0.01
+  if rows.sum() < need {
+    expect is_plotted_at(position_of(tab, ".graph .knot"), plotted(rows, need, rows.sum()))
+  }
+
+  check_line(tab, ".rise .strand", visit, visit.said())
+  check_line(tab, ".graph .pencil", visit, visit.length())
+  for (style, flare) in [("drainpipes", 0), ("flares", 10)] {
+    other = Visit { ..visit, flare }
+    check_line(tab, "[data-style={style}] path", other, other.length())
+  }
+}
+
+fn check_bands(tab: BrowserTab, visit: Visit) {
+  (words, costs) = (visit.words(), visit.costs())
+  units_per_mm = 282.0 / F64(costs.sum())
+  expect tab.count(css(".band")) == 7 - visit.unpicked.size
+  for topic in Topic.all {
+    first = words.find_where(word => word.topic == topic) else continue
+    end = first + words.count(word => word.topic == topic)
+    band = "[data-topic={topic.name}] rect"
+    expect (numbers(tab, band, "x")[0] - 44.0 - units_per_mm * F64(costs[..first].sum())).abs()
+      < 0.01
+    expect (numbers(tab, band, "width")[0] - units_per_mm * F64(costs[first..end].sum())).abs()
+      < 0.01
+  }
+}
+
+fn check_thread(tab: BrowserTab, visit: Visit) {
+  said = visit.said()
+  expect tab.texts(css(".account b")) == [in_words(said), in_words(said)]
+  expect tab.value(evening_slider) == "{visit.notch()}"
+  expect stitches_match(thread_in_words(tab), said)
+  expect loops_match(thread_in_trousers(tab), visit.rows().sum() - said)
+}
+
 fn check_page(tab: BrowserTab, visit: Visit) {
+  check_thread(tab, visit)
+  check_man(tab, visit)
+  check_graph(tab, visit)
+  check_bands(tab, visit)
   check_speech(tab, visit)
   check_knot(tab, visit)
 }
@@ -103,4 +214,52 @@ test "when the thread ends with a word, the knot is at the start of the next" {
 test "when the thread ends with the speech, there's no knot" {
   tab = check_visit([:ramble(2), :widen(0), :knit(33), :drag(400)])
   expect tab.texts(css(".verdict strong")) == ["The thread lasts, to the very last stitch."]
+}
+
+test "in every knit, the graph is level with his hems" {
+  set_time_limit(120s)
+  _ = check_visit([Step.drag(270)] + List.filled_by(22, i => Step.knit(24 + i)))
+}
+
+test "with each slider at either end, they agree from the first stitch to the last" {
+  set_time_limit(120s)
+  settings = [Step.widen(each(0, 10)), :knit(each(24, 45)), :ramble(each(0, 10))]
+  _ = check_visit(settings + [0, 1, 133, 399, 400].map(notch => Step.drag(notch)))
+}
+
+test "they agree while he speaks by himself" {
+  tab = open_tab("/")
+  tab.set_frame_rate(5)
+  var visit = Visit {}
+  for step in [Step.knit(27), :snip(:rivals), :drag(370)] { visit.take_step(tab, step) }
+  tab.click("Let him speak")
+  for _ in 0..8 {
+    wait(400ms)
+
+    // How far along the graph the marker is says which moment all the rest has to show.
+    along = (marker(tab).x - 44.0) / 282.0
+    visit.place = (along * F64(visit.costs().sum())).round().to_int_clamped()
+    check_page(tab, visit)
+  }
+
+  expect visit.said() == visit.length()
+}
+
+test "a slider that's left on its notch keeps his exact place" {
+  _ = check_visit([:drag(1), :widen(3), :drag(1)])
+}
+
+test "they agree where rounding takes just over a millimetre off the hem's height" {
+  _ = check_visit([:widen(0), :drag(3), :widen(1), :knit(25)])
+}
+
+type Steps = List<Step> where it.size <= 8
+
+// Reading the page is slow, so this reads it only after the last step.
+test "they agree after any steps" (steps: Steps) {
+  set_time_limit(120s)
+  tab = open_tab("/")
+  var visit = Visit {}
+  for step in steps { visit.take_step(tab, step) }
+  check_page(tab, visit)
 }

@@ -7,14 +7,17 @@ import ./speech { Topic, draft, spoken }
 import ./trousers { Trousers, drainpipes, fewest_rows, flares, most_rows }
 
 // A stitch's cost is rounded to a millimetre, which takes most of the bound.
-fn stitches_match(measured: F64, laid: Int) -> Bool {
+pub fn stitches_match(measured: F64, laid: Int) -> Bool {
   (measured - F64(laid)).abs() <= 0.008 * F64(laid) + 5.5
 }
 
 // Loops are only off by the rounding of their coordinates. Whole rows get just the rate, since any
-// number of them add up, and the one that's unravelling gets the slack too.
+// number of them add up, and the one that's unravelling gets half a millimetre more.
 const loops_rate = 0.002
-const loops_slack = 0.5
+
+pub fn loops_match(measured: F64, length: Int) -> Bool {
+  (measured - F64(length)).abs() <= loops_rate * F64(length) + 0.5
+}
 
 fn thread_in_row(pattern: Trousers, number: Int, lost: Int) -> F64 {
   2.0 * length_of(Row(pattern, number, lost).loops())
@@ -24,7 +27,7 @@ fn expect_row_to_lose(pattern: Trousers, number: Int, amounts: [Int]) {
   whole = thread_in_row(pattern, number, 0)
   for lost in amounts {
     measured = whole - thread_in_row(pattern, number, lost)
-    expect (measured - F64(lost)).abs() <= loops_rate * F64(lost) + loops_slack
+    expect loops_match(measured, lost)
   }
 }
 

@@ -5,6 +5,8 @@ import ./measuring { evening_slider }
 import ./speech { Ramble, Topic, Word, draft }
 import ./trousers { Flare, RowCount, Trousers }
 
+const drafts = List.filled_by(speech.most_ramble + 1, ramble => draft(ramble))
+
 pub type Notch = Int where 0 <= it <= 400
 pub type Unpickable = Topic where it != :greeting and it != :mother
 
@@ -44,12 +46,13 @@ pub fn Visit.take_step(edit self, tab: BrowserTab, step: Step) {
     }
     :drag(notch) => {
       tab.type(evening_slider, "{notch}")
+      if notch == @notch() { return }
       @place = if notch == 400 { none } else { notch * @length() / 400 }
     }
   }
 }
 
-pub fn Visit.words(self) -> List<Word> { draft(@ramble).filter(word => not @unpicked.has(word.topic)) }
+pub fn Visit.words(self) -> List<Word> { drafts[@ramble].filter(word => not @unpicked.has(word.topic)) }
 pub fn Visit.costs(self) -> List<Int> { @words().map(word => Int(word.lettering.length())) }
 
 pub fn Visit.rows(self) -> List<Int> {
@@ -58,6 +61,9 @@ pub fn Visit.rows(self) -> List<Int> {
 
 pub fn Visit.length(self) -> Int { min(@rows().sum(), @costs().sum()) }
 pub fn Visit.said(self) -> Int { min(@place else @length(), @length()) }
+
+// The slider's thumb is on the nearest notch.
+pub fn Visit.notch(self) -> Int { (800 * @said() + @length()) / (2 * @length()) }
 
 // How many of the pieces `thread` millimetres complete, and how much goes into the next.
 pub fn count_off(pieces: [Int], thread: Int) -> (Int, Int) {
