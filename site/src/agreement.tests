@@ -1,6 +1,7 @@
 // After each step of a visit, the drawing is read back and compared with the model in visit.tests.
 import test_tabs { BrowserTab, css, open_tab, wait }
 import ./geometry { Point, point }
+import ./man { check_undershorts }
 import ./measuring {
   end_of, evening_slider, numbers, points, position_of, thread_in, thread_in_trousers,
   thread_in_words,
@@ -262,4 +263,5 @@ test "they agree after any steps" (steps: Steps) {
   var visit = Visit {}
   for step in steps { visit.take_step(tab, step) }
   check_page(tab, visit)
+  check_undershorts(tab)
 }

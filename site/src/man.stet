@@ -8,7 +8,7 @@ pub view Man(mood: Mood, is_mouth_open: Bool, children: view()) {
   <g class="man" data-mood={mood}>
     <Pair>
       <Patch floss={:navy} d="M40-312Q72-250 70-168Q44-186 30-250Z" grain={:falling}/>
-      <Leg/>
+      <g class="leg"><Leg/></g>
     </Pair>
     <Undershorts/>
     children()

@@ -13,9 +13,10 @@ pub fn attribute_of(tab: BrowserTab, selector: Str, attribute: Str) -> Text {
   tab.attribute(css(selector), attribute) else panic("the attribute is missing")
 }
 
-fn numbers_in(text: Str) -> List<F64> {
+pub fn numbers_in(text: Str) -> List<F64> {
   var spaced = ""
   for c in text.chars {
+    if c == '-' { spaced.push(' ') }
     spaced.push_char(if c is '0'..='9' | '.' | '-' { c } else { ' ' })
   }
 
@@ -63,7 +64,9 @@ pub fn points(tab: BrowserTab, selector: Str, attribute: Str) -> List<Point> {
   numbers(tab, selector, attribute).chunks(2).map(pair => point(pair[0], pair[1]))
 }
 
-pub fn position_of(tab: BrowserTab, selector: Str) -> Point { points(tab, selector, "transform")[0] }
+pub fn position_of(tab: BrowserTab, selector: Str) -> Point {
+  points(tab, selector, "transform")[0]
+}
 
 pub fn end_of(tab: BrowserTab, selector: Str) -> Point {
   points(tab, selector, "d").last() else panic("the path is empty")

@@ -52,7 +52,10 @@ pub fn Visit.take_step(edit self, tab: BrowserTab, step: Step) {
   }
 }
 
-pub fn Visit.words(self) -> List<Word> { drafts[@ramble].filter(word => not @unpicked.has(word.topic)) }
+pub fn Visit.words(self) -> List<Word> {
+  drafts[@ramble].filter(word => not @unpicked.has(word.topic))
+}
+
 pub fn Visit.costs(self) -> List<Int> { @words().map(word => Int(word.lettering.length())) }
 
 pub fn Visit.rows(self) -> List<Int> {
