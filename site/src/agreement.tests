@@ -1,5 +1,5 @@
 // After each step of a visit, the drawing is read back and compared with the model in visit.tests.
-import test_tabs { BrowserTab, css, open_tab, wait }
+import test_tabs { BrowserTab, css, open_tab, role, wait }
 import ./geometry { Point, point }
 import ./man { check_undershorts }
 import ./measuring {
@@ -165,6 +165,47 @@ fn check_bands(tab: BrowserTab, visit: Visit) {
   }
 }
 
+fn check_annotations(tab: BrowserTab, visit: Visit) {
+  rows = visit.rows()
+  shin_row = in_words(rows[rows.size * 200 / 900])
+  thigh_row = in_words(rows[rows.size * 680 / 900])
+  expect tab.texts(css(".pace")) == ["A thigh row lasts {thigh_row}", "A shin row lasts {shin_row}"]
+
+  // The bracket runs from where the drainpipes' line ends to where the flares' does.
+  from = end_of(tab, "[data-style=drainpipes] path").x
+  to = end_of(tab, "[data-style=flares] path").x
+  expect tab.count(css(".purchase")) == if from < to { 1 } else { 0 }
+  if from < to {
+    bracket = numbers(tab, ".purchase path", "d")
+    expect (bracket[0] - from).abs() < 0.01 and (bracket[3] - to).abs() < 0.01
+  }
+}
+
+const hems_from_height: List<(Int, Text)> = [
+  (0, "his hems at his ankles"),
+  (60, "his hems on his shins"),
+  (350, "his hems at his knees"),
+  (450, "his hems on his thighs"),
+  (750, "a scrap of trousers above his undershorts"),
+  (900, "only his undershorts and his dignity"),
+]
+
+// Someone who can't see the page is told about the same moment.
+fn check_descriptions(tab: BrowserTab, visit: Visit) {
+  words = visit.words().map(word => word.text)
+  expect tab.attribute(css(".speech > svg"), "aria-label") == words.join(" ")
+
+  (done, _) = count_off(visit.costs(), visit.said())
+  expect tab.attribute(evening_slider, "aria-valuetext") == match words.get(done) {
+    some(word) => "Word {done + 1} of {words.size}: {word}"
+    none => "The end of the speech"
+  }
+
+  height = (3.0 * (ankles.y - marker(tab).y)).round()
+  hems = hems_from_height.last_where(entry => F64(entry.0) <= height) else panic("it's underground")
+  expect tab.is_visible(role(:img, "A man in a tailcoat at a lectern, with {hems.1}"))
+}
+
 fn check_thread(tab: BrowserTab, visit: Visit) {
   said = visit.said()
   expect tab.texts(css(".account b")) == [in_words(said), in_words(said)]
@@ -178,8 +219,10 @@ fn check_page(tab: BrowserTab, visit: Visit) {
   check_man(tab, visit)
   check_graph(tab, visit)
   check_bands(tab, visit)
+  check_annotations(tab, visit)
   check_speech(tab, visit)
   check_knot(tab, visit)
+  check_descriptions(tab, visit)
 }
 
 fn check_visit(steps: [Step]) -> BrowserTab {
@@ -229,6 +272,7 @@ test "with each slider at either end, they agree from the first stitch to the la
 }
 
 test "they agree while he speaks by himself" {
+  set_time_limit(120s)
   tab = open_tab("/")
   tab.set_frame_rate(5)
   var visit = Visit {}

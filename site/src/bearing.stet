@@ -19,6 +19,14 @@ pub fn mood(scene: Scene) -> Mood {
   claim (result == :triumphant) == (scene.needle is none)
   claim if scene.loose_end is none { result is :dignified | :triumphant }
 
+  // Until then, in any knit, he's at ease up to the knee and anxious from the thigh.
+  spec top = scene.lost.size * steps_per_row
+  claim if scene.needle is not none and scene.loose_end is not none {
+    result != :dignified
+      and (result == :assured) == (scene.hem * waist < knee * top)
+      and (result == :anxious) == (scene.hem * waist >= thigh * top)
+  }
+
   if scene.needle is none { return :triumphant }
   if scene.loose_end is none { return :dignified }
   height = hem_height(scene.hem, scene.lost.size)
