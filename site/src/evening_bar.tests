@@ -64,3 +64,11 @@ test "a change of trousers keeps his place in the speech" {
   tab.type("Width of the legs", "10")
   expect tab.attribute(evening_slider, "aria-valuetext") == "Word 22 of 91: subcommittee,"
 }
+
+test "dragging to the end finishes a speech that has only 26 mm to go" {
+  tab = open_tab("/")
+  tab.type(evening_slider, "381")
+  tab.click("Unpick the committee")
+  tab.press_in(evening_slider, "end")
+  expect tab.count(css(".heart")) == 2 and tab.is_visible("From the top")
+}
