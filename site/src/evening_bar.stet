@@ -1,13 +1,12 @@
 // The slider that drags through the evening, and the account of the thread.
 import icons { Icon }
+import ./notches { last_notch, notch_at, said_at }
 import ./sampler
 import ./thread { in_words }
 
-const notches = 400
-
 pub view EveningBar() {
   live length = sampler.tonight.length()
-  live notch = (sampler.said * notches + @length / 2) / @length
+  live notch = notch_at(sampler.said, @length)
 
   <section class="bar" aria-label="Time">
     <PlayButton/>
@@ -16,12 +15,12 @@ pub view EveningBar() {
       <input
         type="range"
         min="0"
-        max={notches}
+        max={last_notch}
         value={@notch}
         aria-valuetext={position_in_words()}
-        style.--filled="{@notch * 100 / notches}%"
+        style.--filled="{@notch * 100 / last_notch}%"
         on.pointerdown={sampler.go_to(sampler.said)}
-        on.input={sampler.go_to(value * @length / notches)}
+        on.input={sampler.go_to(said_at(value, @length))}
       />
     </label>
     <p class="account">
