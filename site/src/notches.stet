@@ -14,7 +14,10 @@ pub fn notch_at(said: Length, length: Length) -> Int {
   // It's always less than a notch from the moment that it stands for.
   claim (result - 1) * length < said * last_notch < (result + 1) * length
 
-  (said * last_notch + length / 2) / length
+  if said == 0 { return 0 }
+  if said == length { return last_notch }
+  nearest = (said * last_notch + length / 2) / length
+  nearest.clamp(1, last_notch - 1)
 }
 
 pub fn said_at(notch: Size, length: Length) -> Length {

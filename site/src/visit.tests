@@ -65,8 +65,15 @@ pub fn Visit.rows(self) -> List<Int> {
 pub fn Visit.length(self) -> Int { min(@rows().sum(), @costs().sum()) }
 pub fn Visit.said(self) -> Int { min(@place else @length(), @length()) }
 
-// The slider's thumb is on the nearest notch.
-pub fn Visit.notch(self) -> Int { (800 * @said() + @length()) / (2 * @length()) }
+// The slider's thumb is on the nearest notch, but keeps off the ends while the evening is under way.
+pub fn Visit.notch(self) -> Int {
+  (said, length) = (@said(), @length())
+  match (800 * said + length) / (2 * length) {
+    0 if said > 0 => 1
+    400 if said < length => 399
+    nearest => nearest
+  }
+}
 
 // How many of the pieces `thread` millimetres complete, and how much goes into the next.
 pub fn count_off(pieces: [Int], thread: Int) -> (Int, Int) {
