@@ -96,3 +96,13 @@ test "a finger that scrolls past the graph leaves the evening alone, and one tha
   tab.point_at(css(".graph"), 100.0, 500.0)
   expect account(tab) == "39.9 m"
 }
+
+test "a finger that wobbles before it scrolls leaves the evening alone" {
+  tab = open_tab("/")
+  tab.resize(390, 800)
+  tab.finger_down(css(".graph"), 185.0, 500.0)
+  tab.finger_move(css(".graph"), 188.0, 500.0)
+  tab.finger_move(css(".graph"), 188.0, 350.0)
+  tab.finger_up()
+  expect account(tab) == "10.9 m"
+}
