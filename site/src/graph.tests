@@ -106,3 +106,38 @@ test "a finger that wobbles before it scrolls leaves the evening alone" {
   tab.finger_up()
   expect account(tab) == "10.9 m"
 }
+
+type Gesture = scroll | slanting_scroll | pinch | rest_two_fingers | tap | slide
+
+test "a tap or a slide moves the evening, and no other gesture does" {
+  set_time_limit(120s)
+  tab = open_tab("/")
+  tab.resize(390, 800)
+  graph = css(".graph")
+  gesture = each(Gesture.all)
+
+  // A real finger drifts a little before it does what it came to do.
+  (across, down) = each((0.0, 0.0), (8.0, 0.0), (-6.0, 3.0), (0.0, -3.0))
+  tab.finger_down(graph, 185.0 + across, 500.0 + down)
+  tab.finger_move(graph, 185.0, 500.0)
+  match gesture {
+    :scroll => tab.finger_move(graph, 185.0, 350.0)
+    :slanting_scroll => tab.finger_move(graph, 245.0, 350.0)
+    :pinch | :rest_two_fingers => {
+      tab.finger_down(graph, 230.0, 500.0, finger: 2)
+      if gesture == :pinch { tab.finger_move(graph, 330.0, 500.0, finger: 2) }
+      tab.finger_up(finger: 2)
+    }
+    :tap => {}
+    :slide => {
+      // The evening follows before the finger lifts, even if it strays upward on its way back.
+      tab.finger_move(graph, 30.0, 500.0)
+      expect account(tab) == "0 cm"
+      tab.finger_move(graph, 185.0, 300.0)
+      expect account(tab) == "23.1 m"
+    }
+  }
+
+  tab.finger_up()
+  expect account(tab) == if gesture is :tap | :slide { "23.1 m" } else { "10.9 m" }
+}
