@@ -11,29 +11,50 @@ const width = 340.0
 const top = y_of(waist)
 const bottom = y_of(0)
 
+// A browser has taken a finger over for scrolling, if it's going to, within this many pixels.
+const drift_pixels = 16.0
+
+// The pointer that's on the graph, and where in the window it landed.
+data Grip { pointer: Int, landing: Point, is_sliding: Bool }
+
 pub view Graph() {
-  var is_dragging = false
+  var grip: Grip? = none
+
+  fn take_hold(event: PointerEvent) {
+    is_pinch = event.touch and @grip is not none
+    if is_pinch or event.button != 0 {
+      @grip = none
+      return
+    }
+
+    // A finger that has only just landed may be about to scroll the page.
+    landing = point(event.client_x, event.client_y)
+    @grip = Grip { pointer: event.id, landing, is_sliding: not event.touch }
+    slide(event)
+  }
+
+  fn slide(event: PointerEvent) {
+    held = @grip else return
+    if held.pointer != event.id { return }
+    moved = point(event.client_x, event.client_y) - held.landing
+    if held.is_sliding or moved.x.abs() > max(drift_pixels, moved.y.abs()) {
+      @grip = Grip { ..held, is_sliding: true }
+      follow(event)
+    }
+  }
 
   <svg
     class="graph"
     viewBox="0 230 {width} 390"
     role="img"
     aria-label="A graph of the hem's height through the speech"
-    on.pointerdown={
-      @is_dragging = event.button == 0
-
-      // A finger that has only just landed may be about to scroll the page.
-      if @is_dragging and not event.touch { follow(event) }
-    }
-    on.pointermove={
-      is_scrolling = event.touch and event.dy.abs() > event.dx.abs()
-      if @is_dragging and not is_scrolling { follow(event) }
-    }
+    on.pointerdown={take_hold(event)}
+    on.pointermove={slide(event)}
     on.pointerup={
-      if @is_dragging { follow(event) }
-      @is_dragging = false
+      if @grip?.pointer == event.id { follow(event) }
+      @grip = none
     }
-    on.pointercancel={@is_dragging = false}
+    on.pointercancel={@grip = none}
   >
     <text class="heading" x="0" y={top - 32.0}>"The height of his hems, word by word"</text>
     <g>
