@@ -107,7 +107,7 @@ test "a finger that wobbles before it scrolls leaves the evening alone" {
   expect account(tab) == "10.9 m"
 }
 
-type Gesture = scroll | slanting_scroll | pinch | rest_two_fingers | tap | slide
+type Gesture = scroll | slanting_scroll | pinch | wide_pinch | rest_two_fingers | tap | slide
 
 test "a tap or a slide moves the evening, and no other gesture does" {
   set_time_limit(120s)
@@ -126,6 +126,12 @@ test "a tap or a slide moves the evening, and no other gesture does" {
     :pinch | :rest_two_fingers => {
       tab.finger_down(graph, 230.0, 500.0, finger: 2)
       if gesture == :pinch { tab.finger_move(graph, 330.0, 500.0, finger: 2) }
+      tab.finger_up(finger: 2)
+    }
+    :wide_pinch => {
+      // The other finger is on the man, where the graph doesn't hear it.
+      tab.finger_down(css(".stage > svg:first-of-type"), 425.0, 400.0, finger: 2)
+      tab.finger_move(graph, 60.0, 500.0)
       tab.finger_up(finger: 2)
     }
     :tap => {}
