@@ -43,6 +43,14 @@ pub view Graph() {
     }
   }
 
+  // The second finger of a pinch may land anywhere.
+  task let_go {
+    run while @grip is not none
+
+    await Window.wait_for_press_outside(".graph")
+    @grip = none
+  }
+
   <svg
     class="graph"
     viewBox="0 230 {width} 390"
