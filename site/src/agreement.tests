@@ -3,8 +3,8 @@ import test_tabs { BrowserTab, css, open_tab, role, wait }
 import ./geometry { Point, point }
 import ./man { check_undershorts }
 import ./measuring {
-  end_of, evening_slider, numbers, points, position_of, thread_in, thread_in_trousers,
-  thread_in_words,
+  dashes_of, end_of, evening_slider, numbers, points, position_of, thread_in, thread_in_trousers,
+  thread_in_words, widest_gap,
 }
 import ./scale { loops_match, stitches_match }
 import ./speech { Topic }
@@ -129,6 +129,14 @@ fn check_line(tab: BrowserTab, selector: Str, visit: Visit, thread: Int) {
   }
 }
 
+// However long a row's part of the line is, its dashes run all the way along it.
+fn check_dashes(tab: BrowserTab, selector: Str, rule: Str) {
+  (dash, gap) = dashes_of(rule)
+  for ends in points(tab, selector, "d").chunks(2) {
+    expect min(gap, ends[0].distance_to(ends[1]) - dash) <= widest_gap
+  }
+}
+
 fn marker(tab: BrowserTab) -> Point {
   bead = ".now > :first-child"
   point(numbers(tab, bead, "cx")[0], numbers(tab, bead, "cy")[0])
@@ -143,10 +151,12 @@ fn check_graph(tab: BrowserTab, visit: Visit) {
   }
 
   check_line(tab, ".rise .strand", visit, visit.said())
+  check_dashes(tab, ".rise .strand", ".rise")
   check_line(tab, ".graph .pencil", visit, visit.length())
   for (style, flare) in [("drainpipes", 0), ("flares", 10)] {
     other = Visit { ..visit, flare }
     check_line(tab, "[data-style={style}] path", other, other.length())
+    check_dashes(tab, "[data-style={style}] path", ".comparison path")
   }
 }
 

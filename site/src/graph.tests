@@ -1,5 +1,5 @@
 import test_tabs { BrowserTab, css, open_tab }
-import ./measuring { evening_slider, numbers, numbers_in, points }
+import ./measuring { dashes_of, evening_slider, numbers, points, widest_gap }
 
 with test_tabs
 
@@ -148,11 +148,6 @@ test "a tap or a slide moves the evening, and no other gesture does" {
   expect account(tab) == if gesture is :tap | :slide { "23.1 m" } else { "10.9 m" }
 }
 
-const style_sheet: Str = embed "graph.css"
-
-// The marker and the round end of a stitch cover this much between them.
-const widest_gap = 8.0
-
 test "in a short speech, the stitched line still reaches the marker" {
   tab = open_tab("/")
   tab.type("Width of the legs", "10")
@@ -164,12 +159,4 @@ test "in a short speech, the stitched line still reaches the marker" {
   [start, end] = points(tab, ".rise .strand", "d") else panic("that isn't one row")
   (dash, gap) = dashes_of(".rise")
   expect start.distance_to(end) % (dash + gap) - dash <= widest_gap
-}
-
-// A tab can't be asked what it painted, so this reads a line's dash and gap from the style sheet.
-fn dashes_of(selector: Str) -> (F64, F64) {
-  rule = style_sheet.lines().first_where(line => line.starts_with("{selector} \{"))
-    else panic("there's no such rule")
-  pattern = numbers_in(rule.cut_text("stroke-dasharray:").1 else panic("it isn't dashed"))
-  (pattern[0], pattern[1])
 }

@@ -71,3 +71,16 @@ pub fn position_of(tab: BrowserTab, selector: Str) -> Point {
 pub fn end_of(tab: BrowserTab, selector: Str) -> Point {
   points(tab, selector, "d").last() else panic("the path is empty")
 }
+
+const graph_styles: Str = embed "graph.css"
+
+// The graph's marker and the round end of a stitch cover this much between them.
+pub const widest_gap = 8.0
+
+// A tab can't be asked what it painted, so this reads a line's dash and gap from the style sheet.
+pub fn dashes_of(selector: Str) -> (F64, F64) {
+  rule = graph_styles.lines().first_where(line => line.starts_with("{selector} \{"))
+    else panic("there's no such rule")
+  pattern = numbers_in(rule.cut_text("stroke-dasharray:").1 else panic("it isn't dashed"))
+  (pattern[0], pattern[1])
+}
