@@ -118,7 +118,7 @@ fn is_plotted_at(drawn: Point, exact: Point) -> Bool {
   (drawn.x - exact.x).abs() < 0.02 and -0.01 < drawn.y - exact.y < 0.351
 }
 
-// A line has a stitch for each row that `thread` millimetres reach.
+// A line has a straight part for each row that `thread` millimetres reach.
 fn check_line(tab: BrowserTab, selector: Str, visit: Visit, thread: Int) {
   (rows, need) = (visit.rows(), visit.costs().sum())
   (gone, along) = count_off(rows, thread)

@@ -24,7 +24,7 @@ path { fill: none; stroke: currentColor; stroke-linecap: round; }
 .axis { stroke-width: 2; stroke-dasharray: 6 3.5; }
 .rule { stroke-dasharray: 2 5; opacity: 0.5; }
 
-.comparison path { stroke-width: 1.8; stroke-dasharray: 6 99; }
+.comparison path { stroke-width: 1.8; stroke-dasharray: 6 8; }
 [data-style="drainpipes"] { color: #34678f; }
 [data-style="drainpipes"] text { text-anchor: end; translate: -9px -3px; }
 [data-style="flares"], .purchase { color: var(--leaf); }
@@ -33,7 +33,7 @@ path { fill: none; stroke: currentColor; stroke-linecap: round; }
 
 .pencil { stroke: var(--wool); stroke-width: 1.3; opacity: 0.75; }
 .darning { fill: url(#rising); opacity: 0.3; }
-.rise { --ply: 3.8px; stroke-dasharray: 7.5 99; }
+.rise { --ply: 3.8px; stroke-dasharray: 7.5 7; }
 .level { stroke: var(--gold); stroke-width: 1.7; stroke-dasharray: 5 4; }
 
 @media (width < 900px) {

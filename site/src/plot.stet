@@ -24,7 +24,7 @@ pub fn point_at(evening: Evening, said: Length) -> Point {
   point(x_of(evening, said), y_of(hem_height(hem_after(evening.rows, said), evening.rows.size)))
 }
 
-// The hem's rise as far as `said`, with a stitch for each row.
+// The hem's rise as far as `said`, with a straight line for each row.
 pub fn curve(evening: Evening, said: Length) -> Text {
   var path = "", drawn = 0
   for lost in evening.scene_at(said).lost {
