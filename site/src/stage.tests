@@ -39,3 +39,10 @@ test "the speech is drawn to the trousers' scale beside them, and 28% larger bel
     expect (stitches / loops - enlargement).abs() < 0.005
   }
 }
+
+test "on a phone, a metre of thread is as long in the words as in the trousers" {
+  tab = open_tab("/")
+  tab.resize(390, 800)
+  stitches = pixels_per_unit(tab, ".word:first-child .strand")
+  expect (stitches / pixels_per_unit(tab, ".course:last-child .loops") - 1.0).abs() < 0.005
+}
