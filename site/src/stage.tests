@@ -30,19 +30,13 @@ fn pixels_per_unit(tab: BrowserTab, path: Str) -> F64 {
   tab.bounding_box(css(path)).width / (right - left)
 }
 
-test "the speech is drawn to the trousers' scale beside them, and 28% larger below them" {
+test "the speech is drawn to the trousers' scale, in every layout and at any length" {
   tab = open_tab("/")
-  for (width, enlargement) in [(320, 1.28), (899, 1.28), (900, 1.0), (1280, 1.0), (1920, 1.0)] {
+  tab.type("How much he rambles", each("0", "7", "10"))
+  for width in [320, 390, 600, 899, 900, 1099, 1280, 1920] {
     tab.resize(width, 800)
     stitches = pixels_per_unit(tab, ".word:first-child .strand")
     loops = pixels_per_unit(tab, ".course:last-child .loops")
-    expect (stitches / loops - enlargement).abs() < 0.005
+    expect (stitches / loops - 1.0).abs() < 0.005
   }
-}
-
-test "on a phone, a metre of thread is as long in the words as in the trousers" {
-  tab = open_tab("/")
-  tab.resize(390, 800)
-  stitches = pixels_per_unit(tab, ".word:first-child .strand")
-  expect (stitches / pixels_per_unit(tab, ".course:last-child .loops") - 1.0).abs() < 0.005
 }
