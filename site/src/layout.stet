@@ -10,17 +10,18 @@ pub const stage_height = 620.0
 pub const ankles = point(425.0, 548.0)
 
 // The speech goes beside the stage, or below it on a narrow screen. Its lines stop short of the
-// panel's edge, to leave a margin for the scissors.
-pub table Panel | width: F64 | line_end: F64 {
-  beside        | 660.0      | 556.0
-  below         | 470.0      | 410.0
+// panel's edge, to leave a margin for the scissors. Below the stage it has to be just as wide, or
+// the two wouldn't be drawn to one scale.
+pub table Panel | width: F64  | line_end: F64 {
+  beside        | 660.0       | 556.0
+  below         | stage_width | 524.0
 }
 
 // Converts a point in the speech's panel to the stage's coordinates.
 pub fn Panel.seen_from_stage(self, at: Point) -> Point {
   match self {
     :beside => at + point(stage_width, 0.0)
-    :below => at * (stage_width / @width) + point(0.0, stage_height)
+    :below => at + point(0.0, stage_height)
   }
 }
 

@@ -39,6 +39,7 @@ button:hover { background: #f6dfa4; }
 button.restore { border-color: var(--tape); background: var(--ink); color: var(--tape); }
 
 @media (width < 900px) {
+  .pencil { stroke-width: 1.4; }
   button { width: 11cqw; min-height: 8.5cqw; font-size: 1rem; }
   button span { display: none; }
 }

@@ -37,3 +37,18 @@ test "thread that's unpicked goes back into the trousers" {
   expect tab.texts(css(".account b")) == ["12.7 m", "12.7 m"]
   expect tab.count(css(".speech button")) == 5
 }
+
+test "the scissors keep clear of each other and of the words, where each layout is tightest" {
+  set_time_limit(120s)
+  tab = open_tab("/")
+  tab.resize(each(320, 900), 800)
+  for ramble in 0..=10 {
+    tab.type("How much he rambles", "{ramble}")
+    buttons = tab.bounding_boxes(css(".speech button"))
+    words = tab.bounding_boxes(css(".word"))
+    for i, button in buttons {
+      expect not buttons[..i].any(other => other.overlaps(button))
+      expect not words.any(word => word.overlaps(button))
+    }
+  }
+}
