@@ -1,4 +1,4 @@
-import test_tabs { css, open_tab }
+import test_tabs { BrowserTab, css, open_tab }
 import ./measuring { evening_slider, numbers }
 
 with test_tabs
@@ -52,4 +52,17 @@ test "the evening starts with a loose thread at his ankle" {
   // His ankles are at (425, 548), and the outside of a slim hem is 53 units from there.
   thread = numbers(tab, ".loose .strand", "d")
   expect (thread[0] - 478.0).abs() < 1.0 and 538.0 < thread[1] < 548.0
+}
+
+fn fits_its_label(tab: BrowserTab) -> Bool {
+  label = tab.bounding_box(css(".verdict"))
+  tab.bounding_boxes(css(".verdict > *")).all(words => {
+    label.y < words.y and words.y + words.height < label.y + label.height
+  })
+}
+
+test "on a small phone, the opening verdict fits its label" {
+  tab = open_tab("/")
+  tab.resize(360, 740)
+  expect fits_its_label(tab)
 }
