@@ -1,5 +1,6 @@
 import test_tabs { BrowserTab, css, open_tab }
 import ./measuring { evening_slider, numbers }
+import ./visit { Step, Visit }
 
 with test_tabs
 
@@ -61,8 +62,26 @@ fn fits_its_label(tab: BrowserTab) -> Bool {
   })
 }
 
-test "on a small phone, the opening verdict fits its label" {
+// These lead through each kind of verdict, and end with one of the longest.
+const through_each_verdict: List<(Step, Text)> = [
+  (:ramble(7), "So near."),
+  (:ramble(2), "a scrap to spare"),
+  (:knit(33), "plenty to spare"),
+  (:widen(0), "the very last stitch"),
+  (:knit(24), "He never gets to her."),
+  (:ramble(10), "“deserving”, 27.6 m short."),
+]
+
+test "at any width, each kind of verdict fits its label, and doesn't move the sliders" {
+  set_time_limit(120s)
   tab = open_tab("/")
-  tab.resize(360, 740)
-  expect fits_its_label(tab)
+  tab.resize(each(320, 360, 390, 480, 900, 1100), 600)
+  sliders = tab.bounding_box(css(".settings"))
+  var visit = Visit {}
+  for (step, news) in through_each_verdict {
+    visit.take_step(tab, step)
+    expect tab.has_text(css(".verdict"), news)
+    expect fits_its_label(tab)
+    expect tab.bounding_box(css(".settings")) == sliders
+  }
 }
