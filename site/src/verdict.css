@@ -21,6 +21,11 @@ strong { color: var(--wool); font-size: 1.25rem; }
   strong { font-size: 1rem; }
 }
 
+/* Here each of its two parts may take two lines. */
+@media (width < 480px) {
+  .verdict { height: 6rem; }
+}
+
 /* On a phone it stays in sight, so that someone who unpicks a paragraph sees what that did. */
 @media (width < 900px) and (height > 600px) {
   .verdict { position: sticky; top: 0; z-index: 3; }
