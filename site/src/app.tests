@@ -90,3 +90,11 @@ test "nothing that someone does at random breaks it" {
   set_time_limit(120s)
   open_tab("/").run_random_steps(40)
 }
+
+test "in a short window, the bar doesn't hide the slider that has the focus" {
+  tab = open_tab("/")
+  tab.resize(640, 400)
+  for _ in 0..3 { tab.press("tab") }
+  expect tab.is_focused("How much he rambles")
+  expect not tab.bounding_box(css(":focus")).overlaps(tab.bounding_box(css(".bar")))
+}
