@@ -1,4 +1,4 @@
-import test_tabs { css, open_tab, role }
+import test_tabs { BrowserTab, css, open_tab, role }
 import ./measuring { evening_slider, is_within_bound, thread_in_trousers, thread_in_words }
 
 with test_tabs
@@ -91,10 +91,33 @@ test "nothing that someone does at random breaks it" {
   open_tab("/").run_random_steps(40)
 }
 
-test "in a short window, the bar doesn't hide the slider that has the focus" {
+const controls: List<Text> = [
+  "Width of the legs", "Fineness of the knit", "How much he rambles", "Unpick the committee",
+  "Unpick the agent", "Unpick the rivals", "Unpick the teacher", "Unpick the cat", "Let him speak",
+  evening_slider,
+]
+
+fn check_focus(tab: BrowserTab, control: Str, window_height: Int) {
+  expect tab.is_focused(control)
+  box = tab.bounding_box(css(":focus"))
+  expect box.y >= 0.0 and box.y + box.height <= F64(window_height)
+  for label in tab.bounding_boxes(css(".verdict, .bar:not(:focus-within)")) {
+    expect not label.overlaps(box)
+  }
+}
+
+test "Tab reaches every control, forward and back, and the one with the focus is in sight" {
+  set_time_limit(120s)
+  (width, height) = each((320, 640), (390, 700), (320, 256), (640, 400), (844, 390), (1280, 400))
   tab = open_tab("/")
-  tab.resize(640, 400)
-  for _ in 0..3 { tab.press("tab") }
-  expect tab.is_focused("How much he rambles")
-  expect not tab.bounding_box(css(":focus")).overlaps(tab.bounding_box(css(".bar")))
+  tab.resize(width, height)
+  for control in controls {
+    tab.press("tab")
+    check_focus(tab, control, height)
+  }
+
+  for control in reverse controls[..controls.size - 1] {
+    tab.press("shift+tab")
+    check_focus(tab, control, height)
+  }
 }
