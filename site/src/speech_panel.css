@@ -30,9 +30,6 @@ button {
   box-shadow: var(--lift);
   font-size: 2.4cqw;
   translate: 0 -50%;
-
-  /* This keeps a focused button clear of the labels that stick to the window's edges. */
-  scroll-margin-block: 6rem;
 }
 
 button:hover { background: #f6dfa4; }
