@@ -64,13 +64,14 @@ pub fn Evening.scene_at(self, said: Length) -> Scene {
   claim (result.needle is none) == (result.laid.sum() == @words.sum())
 
   claim result.hem / steps_per_row == (result.loose_end?.piece else @rows.size)
-  claim if result.loose_end is some(end) {
-    result.hem % steps_per_row == result.lost[end.piece] * steps_per_row / @rows[end.piece]
+  claim result.hem % steps_per_row == match result.loose_end {
+    some(end) => result.lost[end.piece] * steps_per_row / @rows[end.piece]
+    none => 0
   }
 
   // The forecast comes true. At the end of the evening, either the needle is at the knot and the
   // trousers are gone, or every word is stitched and he's wearing what was to spare.
-  claim said < @length() or match @outcome() {
+  claim said < min(@rows.sum(), @words.sum()) or match @outcome() {
     :gives_out(knot, _) => result.needle == knot and result.loose_end is none
     :finishes(spare) => result.needle is none and @rows.sum() - result.lost.sum() == spare
   }
