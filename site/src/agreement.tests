@@ -45,6 +45,7 @@ fn check_knot(tab: BrowserTab, visit: Visit) {
   if spare >= 0 {
     expect tab.count(css(".knot, .underline")) == 0
     expect tab.has_text(css(".verdict"), "still wearing {in_words(spare)} of her wool")
+    expect tab.has_text(css(".verdict"), "a scrap to spare") == (0 < spare <= 3000)
     return
   }
 
@@ -191,6 +192,23 @@ fn check_annotations(tab: BrowserTab, visit: Visit) {
   }
 }
 
+fn check_notes(tab: BrowserTab, visit: Visit) {
+  (rows, words) = (visit.rows(), visit.words())
+  (shin_row, thigh_row) = (rows[rows.size * 200 / 900], rows[rows.size * 680 / 900])
+  extra = Visit { ..visit, flare: 10 }.rows().sum() - Visit { ..visit, flare: 0 }.rows().sum()
+  var longest = 0
+  for topic in Topic.all {
+    paragraph = words.filter(word => word.topic == topic)
+    longest = max(longest, paragraph.sum(word => word.lettering.length()))
+  }
+
+  expect tab.texts(css(".notes b")) == [
+    in_words(shin_row), in_words(thigh_row), in_words(extra), in_words(longest), "{words.size}",
+    in_words(visit.costs().sum()), in_words(rows.sum()),
+  ]
+  expect tab.has_text(css(".notes"), "climbs steeply") == (F64(shin_row) <= 0.75 * F64(thigh_row))
+}
+
 const hems_from_height: List<(Int, Text)> = [
   (0, "his hems at his ankles"),
   (60, "his hems on his shins"),
@@ -230,6 +248,7 @@ fn check_page(tab: BrowserTab, visit: Visit) {
   check_graph(tab, visit)
   check_bands(tab, visit)
   check_annotations(tab, visit)
+  check_notes(tab, visit)
   check_speech(tab, visit)
   check_knot(tab, visit)
   check_descriptions(tab, visit)
@@ -306,6 +325,10 @@ test "a slider that's left on its notch keeps his exact place" {
 
 test "they agree where rounding takes just over a millimetre off the hem's height" {
   _ = check_visit([:widen(0), :drag(3), :widen(1), :knit(25)])
+}
+
+test "the notes follow the cut, and forget a longest paragraph that's unpicked" {
+  _ = check_visit([:widen(5), :widen(6), :ramble(10), :snip(:committee)])
 }
 
 type Steps = List<Step> where it.size <= 8

@@ -52,3 +52,20 @@ test "the scissors keep clear of each other and of the words, where each layout 
     }
   }
 }
+
+// Every button reads "Unpick", so only its place tells a sighted visitor whose it is.
+test "each pair of scissors is level with the first line of its own paragraph" {
+  set_time_limit(120s)
+  tab = open_tab("/")
+  tab.resize(each(390, 1280), 800)
+  for ramble in [0, 7, 10] {
+    tab.type("How much he rambles", "{ramble}")
+    words = tab.bounding_boxes(css(".word"))
+    for topic in Topic.all {
+      if not topic.can_unpick { continue }
+      first = speech.draft(ramble).find_where(word => word.topic == topic) else panic("it's empty")
+      button = tab.bounding_box("Unpick {topic.label}")
+      expect 0.0 < button.y + button.height / 2.0 - words[first].y < words[first].height
+    }
+  }
+}
