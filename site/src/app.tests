@@ -121,3 +121,14 @@ test "Tab reaches every control, forward and back, and the one with the focus is
     check_focus(tab, control, height)
   }
 }
+
+test "tabbing into the bar, which is always in sight, doesn't scroll the man away" {
+  (width, height) = each((390, 700), (1280, 800))
+  tab = open_tab("/")
+  tab.resize(width, height)
+  tab.focus("Unpick the cat")
+  stage = tab.bounding_box(css(".stage"))
+  for key in ["tab", "tab", "right"] { tab.press(key) }
+  expect tab.is_focused(evening_slider)
+  expect tab.bounding_box(css(".stage")).y == stage.y
+}
