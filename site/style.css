@@ -22,8 +22,8 @@
   --font-sans: "Iowan Old Style", "Palatino Linotype", Palatino, "Liberation Serif", serif;
 }
 
-/* This keeps whatever has the focus clear of the labels that stick to the window's edges. */
-html { scroll-padding-block: 7.5rem 6.5rem; }
+/* This keeps a focused control clear of the labels that stick to the window's edges. */
+.panels :is(button, input) { scroll-margin-block: 7.5rem 6.5rem; }
 
 body { min-height: 100dvh; background: #22304a; }
 main { color: var(--ink); }
