@@ -1,4 +1,4 @@
-import test_tabs { BrowserTab, css, open_tab, role }
+import test_tabs { BrowserTab, css, open_tab, role, wait }
 import ./measuring { evening_slider, is_within_bound, thread_in_trousers, thread_in_words }
 
 with test_tabs
@@ -6,6 +6,17 @@ with test_tabs
 test "the title is stitched" {
   tab = open_tab("/")
   expect tab.is_visible(role(:img, "And Finally, My Mother"))
+}
+
+test "the page opens at his ankle, and waits there" {
+  tab = open_tab("/")
+  tab.resize(1280, 800)
+  wait(2s)
+  expect controls[..3].map(slider => tab.value(slider)) == ["2", "32", "7"]
+  expect tab.value(evening_slider) == "0"
+  expect tab.texts(css(".account b")) == ["0 cm", "0 cm"]
+  expect tab.is_visible(role(:img, "A man in a tailcoat at a lectern, with his hems at his ankles"))
+  expect tab.is_visible("Let him speak")
 }
 
 test "dragging through the evening stitches as much as the account says" {
