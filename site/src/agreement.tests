@@ -331,6 +331,12 @@ test "the notes follow the cut, and forget a longest paragraph that's unpicked" 
   _ = check_visit([:widen(5), :widen(6), :ramble(10), :snip(:committee)])
 }
 
+test "a reload puts back the opening settings, and the start of the evening" {
+  tab = check_visit([:widen(5), :knit(27), :ramble(3), :snip(:cat), :drag(each(200, 400))])
+  tab.reload()
+  check_page(tab, Visit {})
+}
+
 type Steps = List<Step> where it.size <= 8
 
 // Reading the page is slow, so this reads it only after the last step.

@@ -18,7 +18,7 @@ pub data Visit {
   row_count: RowCount = 32,
   ramble: Ramble = 7,
   unpicked: List<Topic> = [],
-  place: Int? = 10_900,
+  place: Int? = 0,
 }
 
 // Takes a step both on the page and in the model.
