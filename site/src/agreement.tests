@@ -254,10 +254,14 @@ fn check_page(tab: BrowserTab, visit: Visit) {
   check_descriptions(tab, visit)
 }
 
+// Before he has begun, no change of settings could move the needle or the hem.
+const under_way = Step.drag(109)
+
 fn check_visit(steps: [Step]) -> BrowserTab {
   tab = open_tab("/")
   var visit = Visit {}
   check_page(tab, visit)
+  visit.take_step(tab, under_way)
   for step in steps {
     visit.take_step(tab, step)
     check_page(tab, visit)
@@ -344,6 +348,7 @@ test "they agree after any steps" (steps: Steps) {
   set_time_limit(120s)
   tab = open_tab("/")
   var visit = Visit {}
+  visit.take_step(tab, under_way)
   for step in steps { visit.take_step(tab, step) }
   check_page(tab, visit)
   check_undershorts(tab)

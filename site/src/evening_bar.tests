@@ -1,5 +1,5 @@
 import test_tabs { BrowserTab, css, open_tab, wait }
-import ./measuring { evening_slider }
+import ./measuring { evening_slider, open_mid_speech }
 
 with test_tabs
 
@@ -60,7 +60,7 @@ test "he waits while the tab is hidden" {
 }
 
 test "a change of trousers keeps his place in the speech" {
-  tab = open_tab("/")
+  tab = open_mid_speech()
   tab.type("Width of the legs", "10")
   expect tab.attribute(evening_slider, "aria-valuetext") == "Word 22 of 91: subcommittee,"
 }

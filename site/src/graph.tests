@@ -1,5 +1,5 @@
 import test_tabs { BrowserTab, css, open_tab }
-import ./measuring { dashes_of, evening_slider, numbers, points, widest_gap }
+import ./measuring { dashes_of, evening_slider, numbers, open_mid_speech, points, widest_gap }
 
 with test_tabs
 
@@ -16,13 +16,13 @@ fn ends_at(tab: BrowserTab, selector: Str, x: F64, y: F64) -> Bool {
 fn account(tab: BrowserTab) -> Text { tab.texts(css(".account b"))[0] }
 
 test "the man, the graph and the speech show the same moment" {
-  tab = open_tab("/")
+  tab = open_mid_speech()
 
-  // The first 11 rows hold 10.4 m, so 10.9 m is 11.51 rows of 32, or 107.9 units above the ankle.
+  // The first 11 rows hold 10.4 m, so 10.891 m is 11.5 rows of 32, or 107.8 units above the ankle.
   expect tab.count(css(".loops[d='']")) == 11
   (x, y) =
     (numbers(tab, ".now > :first-child", "cx")[0], numbers(tab, ".now > :first-child", "cy")[0])
-  expect is_close(x, x_for(10.9)) and is_close(y, 548.0 - 107.9)
+  expect is_close(x, x_for(10.891)) and is_close(y, 548.0 - 107.8)
   expect is_close(numbers(tab, ".loose .strand", "d")[1], y)
   expect ends_at(tab, ".rise .strand", x, y)
 
@@ -33,10 +33,10 @@ test "the man, the graph and the speech show the same moment" {
 }
 
 test "the loose thread runs from the last loop to the eye of the needle" {
-  tab = open_tab("/")
+  tab = open_mid_speech()
 
   // Row 11 unravels from the left, and has just crossed to the inside of the second leg.
-  expect is_close(numbers(tab, ".loose .strand", "d")[0], 425.0 + 18.5)
+  expect is_close(numbers(tab, ".loose .strand", "d")[0], 425.0 + 17.9)
   tip = numbers(tab, ".needle", "transform")
   expect ends_at(tab, ".loose .strand", tip[0] + 17.0, tip[1] - 29.0)
 }
@@ -69,9 +69,9 @@ test "a row at the shin is about half of one at the thigh, until the legs are fl
 }
 
 test "dragging along the graph moves the evening, as far as the knot, until it's let go" {
-  tab = open_tab("/")
+  tab = open_mid_speech()
   tab.point_at(css(".graph"), 185.0, 400.0)
-  expect account(tab) == "10.9 m"
+  expect account(tab) == "10.8 m"
   tab.pointer_down()
   expect account(tab) == "23.1 m"
   tab.point_at(css(".graph"), 500.0, 400.0)
@@ -83,12 +83,12 @@ test "dragging along the graph moves the evening, as far as the knot, until it's
 }
 
 test "a finger that scrolls past the graph leaves the evening alone, and one that slides moves it" {
-  tab = open_tab("/")
+  tab = open_mid_speech()
   tab.resize(390, 800)
   tab.finger_down(css(".graph"), 185.0, 500.0)
   tab.finger_move(css(".graph"), 185.0, 400.0)
   tab.finger_up()
-  expect account(tab) == "10.9 m"
+  expect account(tab) == "10.8 m"
 
   tab.finger_down(css(".graph"), 185.0, 500.0)
   tab.finger_move(css(".graph"), 330.0, 500.0)
@@ -98,20 +98,20 @@ test "a finger that scrolls past the graph leaves the evening alone, and one tha
 }
 
 test "a finger that wobbles before it scrolls leaves the evening alone" {
-  tab = open_tab("/")
+  tab = open_mid_speech()
   tab.resize(390, 800)
   tab.finger_down(css(".graph"), 185.0, 500.0)
   tab.finger_move(css(".graph"), 188.0, 500.0)
   tab.finger_move(css(".graph"), 188.0, 350.0)
   tab.finger_up()
-  expect account(tab) == "10.9 m"
+  expect account(tab) == "10.8 m"
 }
 
 type Gesture = scroll | slanting_scroll | pinch | wide_pinch | rest_two_fingers | tap | slide
 
 test "a tap or a slide moves the evening, and no other gesture does" {
   set_time_limit(120s)
-  tab = open_tab("/")
+  tab = open_mid_speech()
   tab.resize(390, 800)
   graph = css(".graph")
   gesture = each(Gesture.all)
@@ -145,7 +145,7 @@ test "a tap or a slide moves the evening, and no other gesture does" {
   }
 
   tab.finger_up()
-  expect account(tab) == if gesture is :tap | :slide { "23.1 m" } else { "10.9 m" }
+  expect account(tab) == if gesture is :tap | :slide { "23.1 m" } else { "10.8 m" }
 }
 
 test "in a short speech, the stitched line still reaches the marker" {

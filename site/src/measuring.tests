@@ -1,8 +1,15 @@
 // Helpers that read the drawing back, as someone with a ruler would.
-import test_tabs { BrowserTab, css }
+import test_tabs { BrowserTab, css, open_tab }
 import ./geometry { Point, point }
 
 pub const evening_slider = "Drag through the evening"
+
+// Opens the page and goes 10.891 m in, where his hems are on his shins.
+pub fn open_mid_speech() -> BrowserTab {
+  tab = open_tab("/")
+  tab.type(evening_slider, "109")
+  tab
+}
 
 // The numbers in an attribute, such as a path or a transform.
 pub fn numbers(tab: BrowserTab, selector: Str, attribute: Str) -> List<F64> {

@@ -16,8 +16,7 @@ pub var pattern = Trousers { flare: 2, row_count: 32 }
 pub var ramble: Ramble = 7
 pub var unpicked: List<Topic> = []
 
-// The page opens a few sentences in, where it's plain what is going on.
-var bookmark: Bookmark = :at(10_900)
+var bookmark: Bookmark = :at(0)
 pub var is_playing = false
 
 pub live draft = speech.draft(@ramble)

@@ -1,7 +1,7 @@
 // The man, the graph and the speech are separate drawings, which only the style sheets line up. So
 // these tests measure them on the screen.
 import test_tabs { BoundingBox, BrowserTab, css, open_tab }
-import ./measuring { evening_slider, points }
+import ./measuring { evening_slider, open_mid_speech, points }
 
 with test_tabs
 
@@ -31,7 +31,7 @@ fn pixels_per_unit(tab: BrowserTab, path: Str) -> F64 {
 }
 
 test "the speech is drawn to the trousers' scale, in every layout and at any length" {
-  tab = open_tab("/")
+  tab = open_mid_speech()
   tab.type("How much he rambles", each("0", "7", "10"))
   for width in [320, 390, 600, 899, 900, 1099, 1280, 1920] {
     tab.resize(width, 800)
