@@ -55,6 +55,12 @@ test "the evening starts with a loose thread at his ankle" {
   expect (thread[0] - 478.0).abs() < 1.0 and 538.0 < thread[1] < 548.0
 }
 
+test "as the page opens, the needle doesn't touch the label" {
+  tab = open_tab("/")
+  tab.resize(1280, 800)
+  expect not tab.bounding_box(css(".needle")).overlaps(tab.bounding_box(css(".verdict")))
+}
+
 fn fits_its_label(tab: BrowserTab) -> Bool {
   label = tab.bounding_box(css(".verdict"))
   tab.bounding_boxes(css(".verdict > *")).all(words => {
