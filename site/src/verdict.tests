@@ -61,6 +61,23 @@ test "as the page opens, the needle doesn't touch the label" {
   expect not tab.bounding_box(css(".needle")).overlaps(tab.bounding_box(css(".verdict")))
 }
 
+test "in any window, the needle has room between the label and the top of every word" {
+  set_time_limit(120s)
+  tab = open_tab("/")
+  for (width, height) in [
+    (320, 640), (899, 700), (900, 700), (1100, 800), (1200, 800), (1280, 720), (1366, 650),
+    (1920, 950), (2560, 1300),
+  ] {
+    tab.resize(width, height)
+    label = tab.bounding_box(css(".verdict"))
+    needle = tab.bounding_box(css(".needle"))
+    for word in tab.bounding_boxes(css(".word")) {
+      // Their boxes leave out the needle's outline and the label's shadow.
+      expect word.y - needle.height > label.y + label.height + 2.0
+    }
+  }
+}
+
 fn fits_its_label(tab: BrowserTab) -> Bool {
   label = tab.bounding_box(css(".verdict"))
   tab.bounding_boxes(css(".verdict > *")).all(words => {
