@@ -15,6 +15,11 @@ strong { color: var(--wool); font-size: 1.25rem; }
 .happy { background: var(--leaf); outline-color: var(--tape); }
 .happy, .happy strong { color: var(--tape); }
 
+/* On the first line, the needle stands up to 22 units above a speech that's 660 wide. */
+@media (width >= 900px) {
+  .verdict { margin-bottom: 4.2%; }
+}
+
 /* Its height mustn't follow its words, or a slider below it would move while it's held. */
 @media (width < 1100px) {
   .verdict { display: grid; align-content: center; height: 4.6rem; padding-block: 0; font-size: 0.9rem; }
