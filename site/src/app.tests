@@ -97,6 +97,15 @@ test "the page fits the window, and the needle finds the knot, at any width" {
   }
 }
 
+test "on a small laptop, the graph's names, the last line and his mother are above the bar" {
+  tab = open_tab("/")
+  tab.resize(1366, 650)
+  bar = tab.bounding_box(css(".bar"))
+  parts = tab.bounding_boxes(css(".band text, .word, .mother"))
+  expect parts.size == 7 + 91 + 1
+  for part in parts { expect part.y + part.height < bar.y }
+}
+
 test "nothing that someone does at random breaks it" {
   set_time_limit(120s)
   open_tab("/").run_random_steps(40)
