@@ -106,6 +106,20 @@ test "on a small laptop, the graph's names, the last line and his mother are abo
   for part in parts { expect part.y + part.height < bar.y }
 }
 
+test "side by side, both panels are wholly above the bar in any window from 620 pixels high" {
+  set_time_limit(120s)
+  tab = open_tab("/")
+  width = each(900, 1366, 2560)
+  for height in [620, 650, 680, 700, 720, 760, 800, 950, 1050] {
+    tab.resize(width, height)
+    [stage, speech, bar] =
+      tab.bounding_boxes(css(".stage, .speech, .bar")) else panic("a part is missing")
+
+    // Where the window has room to spare, they meet the bar, to within a browser's rounding.
+    expect max(stage.y + stage.height, speech.y + speech.height) < bar.y + 0.1
+  }
+}
+
 test "nothing that someone does at random breaks it" {
   set_time_limit(120s)
   open_tab("/").run_random_steps(40)
