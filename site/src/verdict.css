@@ -20,8 +20,9 @@ strong { color: var(--wool); font-size: 1.25rem; }
   .verdict { margin-bottom: 4.2%; }
 }
 
-/* Its height mustn't follow its words, or a slider below it would move while it's held. */
-@media (width < 1100px) {
+/* Its height mustn't follow its words, or a slider below it would move while it's held. They wrap
+   on a narrow cloth, which a short window has too. */
+@container (width < 1052px) {
   .verdict { display: grid; align-content: center; height: 4.6rem; padding-block: 0; font-size: 0.9rem; }
   strong { font-size: 1rem; }
 }

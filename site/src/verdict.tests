@@ -98,7 +98,17 @@ const through_each_verdict: List<(Step, Text)> = [
 test "at any width, each kind of verdict fits its label, and doesn't move the sliders" {
   set_time_limit(120s)
   tab = open_tab("/")
-  tab.resize(each(320, 360, 390, 480, 900, 1100), 600)
+  (width, height) = each(
+    (320, 600),
+    (360, 600),
+    (390, 600),
+    (480, 600),
+    (900, 600),
+    (1100, 600),
+    (1100, 800),
+    (1366, 650),
+  )
+  tab.resize(width, height)
   sliders = tab.bounding_box(css(".settings"))
   var visit = Visit {}
   for (step, news) in through_each_verdict {
