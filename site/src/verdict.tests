@@ -1,6 +1,6 @@
 import test_tabs { BrowserTab, css, open_tab }
 import ./measuring { evening_slider, numbers }
-import ./visit { Step, Visit }
+import ./visit { Step, Visit, open_after }
 
 with test_tabs
 
@@ -27,6 +27,20 @@ test "in chunky drainpipes he never gets to her" {
   tab.type("Width of the legs", "0")
   tab.type("Fineness of the knit", "24")
   expect tab.has_text(css(".verdict"), "He never gets to her.")
+}
+
+const all_four_moves = "Widen the legs, knit them finer, ramble less or unpick someone."
+
+test "the verdict leaves out a slider that's at its end" {
+  (flare, row_count, ramble, news, advice) = each(
+    (2, 32, 7, "“mother”, 6.3", "So near. {all_four_moves}"),
+    (10, 32, 10, "“word”, 2.2", "So near. Knit them finer, ramble less or unpick someone."),
+    (0, 45, 10, "“trousers”, 3.4", "So near. Widen the legs, ramble less or unpick someone."),
+    (0, 24, 0, "“Every”, 2.9", "So near. Widen the legs, knit them finer or unpick someone."),
+    (0, 24, 10, "“deserving”, 27.6", "He never gets to her. {all_four_moves}"),
+  )
+  tab = open_after([:widen(flare), :knit(row_count), :ramble(ramble)])
+  expect tab.texts(css(".verdict > *")) == ["The thread gives out at {news} m short.", advice]
 }
 
 test "if he rambles less, he finishes with a scrap to spare" {

@@ -1,6 +1,6 @@
 // A plain model of a visit to the page. It shares the draft, the cost of a word and the length of a
 // row with the page, since scale.tests measures those, and works out all the rest for itself.
-import test_tabs { BrowserTab }
+import test_tabs { BrowserTab, open_tab }
 import ./measuring { evening_slider }
 import ./speech { Ramble, Topic, Word, draft }
 import ./trousers { Flare, RowCount, Trousers }
@@ -50,6 +50,13 @@ pub fn Visit.take_step(edit self, tab: BrowserTab, step: Step) {
       @place = if notch == 400 { none } else { notch * @length() / 400 }
     }
   }
+}
+
+pub fn open_after(steps: [Step]) -> BrowserTab {
+  tab = open_tab("/")
+  var visit = Visit {}
+  for step in steps { visit.take_step(tab, step) }
+  tab
 }
 
 pub fn Visit.words(self) -> List<Word> {
