@@ -53,7 +53,8 @@ fn check_knot(tab: BrowserTab, visit: Visit) {
   last = visit.words()[finished]
   expect tab.texts(css(".verdict strong"))
     == ["The thread gives out at “{last.bare()}”, {in_words(-spare)} short."]
-  expect tab.has_text(css(".verdict"), "So near.") == (last.topic == :mother)
+  how_near = if last.topic == :mother { "So near." } else { "He never gets to her." }
+  expect tab.texts(css(".verdict p")) == ["{how_near} {visit.advice()}"]
 
   // The knot is on that word's pencil line, as far along it as the thread will go.
   word = nth_word(finished)

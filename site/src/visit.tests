@@ -7,6 +7,12 @@ import ./trousers { Flare, RowCount, Trousers }
 
 const drafts = List.filled_by(speech.most_ramble + 1, ramble => draft(ramble))
 
+const paragraph_costs = drafts.map(words => {
+  Topic.all.map(topic => {
+    (topic, words.filter(word => word.topic == topic).sum(word => word.lettering.length()))
+  })
+})
+
 pub type Notch = Int where 0 <= it <= 400
 pub type Unpickable = Topic where it != :greeting and it != :mother
 
@@ -71,6 +77,29 @@ pub fn Visit.rows(self) -> List<Int> {
 
 pub fn Visit.length(self) -> Int { min(@rows().sum(), @costs().sum()) }
 pub fn Visit.said(self) -> Int { min(@place else @length(), @length()) }
+
+pub fn Visit.shortfall(self) -> Int {
+  kept = paragraph_costs[@ramble].filter(paragraph => not @unpicked.has(paragraph.0))
+  kept.sum(paragraph => paragraph.1) - @rows().sum()
+}
+
+// Tries every way of making each move, and suggests those where some way leaves him less short.
+pub fn Visit.advice(self) -> Text {
+  wider = List.filled_by(10 - @flare, i => Visit { ..self, flare: 10 - i })
+  finer = List.filled_by(45 - @row_count, i => Visit { ..self, row_count: 45 - i })
+  briefer = List.filled_by(@ramble, ramble => Visit { ..self, ramble })
+  snipped = Topic.all[1..6].map(topic => Visit { ..self, unpicked: @unpicked + [topic] })
+  moves = [
+    ("Widen the legs", wider), ("Knit them finer", finer), ("Ramble less", briefer),
+    ("Unpick someone", snipped),
+  ]
+  helpful = moves.filter(move => move.1.any(after => after.shortfall() < @shortfall()))
+  match helpful.map(move => move.0) {
+    [a, b, c] => a + ", {b} or {c}.".lower_ascii()
+    [a, b, c, d] => a + ", {b}, {c} or {d}.".lower_ascii()
+    else => panic("he's never short with fewer than three moves left")
+  }
+}
 
 // The slider's thumb is on the nearest notch, but keeps off the ends while the evening is under way.
 pub fn Visit.notch(self) -> Int {
