@@ -37,7 +37,7 @@ fn expect_loops_to_match_throughout(pattern: Trousers) {
   }
 }
 
-fn every_pattern() -> List<Trousers> {
+pub fn every_pattern() -> List<Trousers> {
   var patterns = List<Trousers>()
   for flare in drainpipes..=flares {
     for row_count in fewest_rows..=most_rows { patterns.push(Trousers { flare, row_count }) }
@@ -46,7 +46,7 @@ fn every_pattern() -> List<Trousers> {
   patterns
 }
 
-fn every_unpicking() -> List<List<Topic>> {
+pub fn every_unpicking() -> List<List<Topic>> {
   var choices: List<List<Topic>> = [[]]
   for topic in Topic.all {
     if topic.can_unpick { choices += choices.map(others => others + [topic]) }

@@ -22,7 +22,7 @@ strong { color: var(--wool); font-size: 1.25rem; }
 
 /* Its height mustn't follow its words, or a slider below it would move while it's held. They wrap
    on a narrow cloth, which a short window has too. */
-@container (width < 1052px) {
+@container (width < 1152px) {
   .verdict { display: grid; align-content: center; height: 4.6rem; padding-block: 0; font-size: 0.9rem; }
   strong { font-size: 1rem; }
 }

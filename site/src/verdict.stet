@@ -1,4 +1,5 @@
 // The label that says whether the thread will last.
+import ./advice { open_moves, suggest }
 import ./sampler
 import ./thread { in_words }
 
@@ -17,7 +18,7 @@ pub view Verdict() {
         <strong>"The thread gives out at “{word.bare()}”, {in_words(short_by)} short."</strong>
         <p>
           if word.topic == :mother { "So near. " } else { "He never gets to her. " }
-          "Widen the legs, knit them finer or unpick someone."
+          {suggest(open_moves(sampler.pattern, sampler.ramble, sampler.unpicked))}
         </p>
       }
     }

@@ -43,6 +43,14 @@ test "the verdict leaves out a slider that's at its end" {
   expect tab.texts(css(".verdict > *")) == ["The thread gives out at {news} m short.", advice]
 }
 
+test "rambling less is suggested even if it takes two notches to save any thread" {
+  tab = open_after([:widen(0), :knit(24), :ramble(2), :snip(:agent)])
+  expect tab.has_text(css(".verdict"), all_four_moves)
+  verdict = tab.texts(css(".verdict > *"))
+  tab.type("How much he rambles", "1")
+  expect tab.texts(css(".verdict > *")) == verdict
+}
+
 test "if he rambles less, he finishes with a scrap to spare" {
   tab = open_tab("/")
   tab.type(evening_slider, "400")
@@ -120,6 +128,7 @@ test "at any width, each kind of verdict fits its label, and doesn't move the sl
     (900, 600),
     (1100, 600),
     (1100, 800),
+    (1200, 800),
     (1366, 650),
   )
   tab.resize(width, height)
