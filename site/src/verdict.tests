@@ -1,4 +1,4 @@
-import test_tabs { BrowserTab, css, open_tab }
+import test_tabs { BrowserTab, css, open_tab, role }
 import ./measuring { evening_slider, numbers }
 import ./visit { Step, Visit, open_after }
 
@@ -66,6 +66,26 @@ test "if he rambles less, he finishes with a scrap to spare" {
 
   tab.type("Width of the legs", "10")
   expect tab.texts(css(".verdict strong")) == ["The thread lasts, with plenty to spare."]
+}
+
+fn is_described_with(tab: BrowserTab, hems: Str) -> Bool {
+  tab.is_visible(role(:img, "A man in a tailcoat at a lectern, with {hems}"))
+}
+
+test "if he finishes with 5,782 mm, nobody is told that it's a scrap" {
+  tab = open_after([:ramble(1), :drag(400)])
+  expect tab.texts(css(".verdict > *")) == [
+    "The thread lasts, with plenty to spare.",
+    "He thanks his mother in full, and is still wearing 5.7 m of her wool.",
+  ]
+  expect is_described_with(tab, "his hems at his hips")
+}
+
+test "a screen reader hears of a scrap at 2,998 mm, and not at 3,098" {
+  tab = open_after([:drag(369)])
+  expect is_described_with(tab, "his hems at his hips")
+  tab.type(evening_slider, "370")
+  expect is_described_with(tab, "a scrap of trousers above his undershorts")
 }
 
 test "the evening starts with a loose thread at his ankle" {
