@@ -1,5 +1,6 @@
 // How the speaker is taking it.
-import ./evening { Scene, steps_per_row }
+import ./evening { Evening, Scene, steps_per_row }
+import ./thread { Length }
 import ./trousers { knee, thigh, waist }
 
 pub type Mood = assured | puzzled | anxious | dignified | triumphant
@@ -51,4 +52,15 @@ pub fn describe(scene: Scene) -> Text {
   }
 
   "A man in a tailcoat at a lectern, with {hems}"
+}
+
+// At any moment, a listener hears of a scrap, or of no trousers, just when that's what he has on.
+pub proof fn describes_what_is_left(evening: Evening, said: Length) {
+  spec left = evening.rows.sum() - min(said, min(evening.rows.sum(), evening.words.sum()))
+  spec heard = describe(evening.scene_at(said))
+  claim (heard
+      == "A man in a tailcoat at a lectern, with a scrap of trousers above his undershorts")
+    == (0 < left <= 3000)
+  claim (heard == "A man in a tailcoat at a lectern, with only his undershorts and his dignity")
+    == (left == 0)
 }

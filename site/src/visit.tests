@@ -90,7 +90,9 @@ pub fn Visit.advice(self) -> Text {
   briefer = List.filled_by(@ramble, ramble => Visit { ..self, ramble })
   snipped = Topic.all[1..6].map(topic => Visit { ..self, unpicked: @unpicked + [topic] })
   moves = [
-    ("Widen the legs", wider), ("Knit them finer", finer), ("Ramble less", briefer),
+    ("Widen the legs", wider),
+    ("Knit them finer", finer),
+    ("Ramble less", briefer),
     ("Unpick someone", snipped),
   ]
   helpful = moves.filter(move => move.1.any(after => after.shortfall() < @shortfall()))
@@ -101,7 +103,8 @@ pub fn Visit.advice(self) -> Text {
   }
 }
 
-// The slider's thumb is on the nearest notch, but keeps off the ends while the evening is under way.
+// The slider's thumb is on the nearest notch, but keeps off the ends while the evening is under
+// way.
 pub fn Visit.notch(self) -> Int {
   (said, length) = (@said(), @length())
   match (800 * said + length) / (2 * length) {
