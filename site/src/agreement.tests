@@ -215,7 +215,7 @@ const hems_from_height: List<(Int, Text)> = [
   (60, "his hems on his shins"),
   (350, "his hems at his knees"),
   (450, "his hems on his thighs"),
-  (750, "a scrap of trousers above his undershorts"),
+  (750, "his hems at his hips"),
   (900, "only his undershorts and his dignity"),
 ]
 
@@ -232,7 +232,9 @@ fn check_descriptions(tab: BrowserTab, visit: Visit) {
 
   height = (3.0 * (ankles.y - marker(tab).y)).round()
   hems = hems_from_height.last_where(entry => F64(entry.0) <= height) else panic("it's underground")
-  expect tab.is_visible(role(:img, "A man in a tailcoat at a lectern, with {hems.1}"))
+  left = visit.rows().sum() - visit.said()
+  heard = if 0 < left <= 3000 { "a scrap of trousers above his undershorts" } else { hems.1 }
+  expect tab.is_visible(role(:img, "A man in a tailcoat at a lectern, with {heard}"))
 }
 
 fn check_thread(tab: BrowserTab, visit: Visit) {

@@ -1,7 +1,6 @@
 // How the speaker is taking it.
-import ./evening { Evening, Scene, steps_per_row }
-import ./thread { Length }
-import ./trousers { knee, thigh, waist }
+import ./evening { Scene, steps_per_row }
+import ./trousers { Remnant, knee, remnant, thigh, waist }
 
 pub type Mood = assured | puzzled | anxious | dignified | triumphant
 
@@ -42,25 +41,22 @@ pub fn is_mouth_open(scene: Scene) -> Bool {
 
 // The picture in words, for someone who can't see it.
 pub fn describe(scene: Scene) -> Text {
-  hems = match hem_height(scene.hem, scene.lost.size) {
-    0..=59 => "his hems at his ankles"
-    60..=349 => "his hems on his shins"
-    350..=449 => "his hems at his knees"
-    450..=749 => "his hems on his thighs"
-    750..=899 => "a scrap of trousers above his undershorts"
-    else => "only his undershorts and his dignity"
-  }
+  // A listener hears of a scrap, or of no trousers, just when that's what he has on.
+  spec man = "A man in a tailcoat at a lectern"
+  claim (result == "{man}, with a scrap of trousers above his undershorts")
+    == (0 < scene.worn <= 3000)
+  claim (result == "{man}, with only his undershorts and his dignity") == (scene.worn == 0)
 
-  "A man in a tailcoat at a lectern, with {hems}"
+  legs = legwear(remnant(scene.worn), hem_height(scene.hem, scene.lost.size))
+  "A man in a tailcoat at a lectern, with {legs}"
 }
 
-// At any moment, a listener hears of a scrap, or of no trousers, just when that's what he has on.
-pub proof fn describes_what_is_left(evening: Evening, said: Length) {
-  spec left = evening.rows.sum() - min(said, min(evening.rows.sum(), evening.words.sum()))
-  spec heard = describe(evening.scene_at(said))
-  claim (heard
-      == "A man in a tailcoat at a lectern, with a scrap of trousers above his undershorts")
-    == (0 < left <= 3000)
-  claim (heard == "A man in a tailcoat at a lectern, with only his undershorts and his dignity")
-    == (left == 0)
+table legwear(left: Remnant, height: Int) -> Str {
+  :nothing | _         => "only his undershorts and his dignity"
+  :scrap   | _         => "a scrap of trousers above his undershorts"
+  :plenty  | 0..=59    => "his hems at his ankles"
+  :plenty  | 60..=349  => "his hems on his shins"
+  :plenty  | 350..=449 => "his hems at his knees"
+  :plenty  | 450..=749 => "his hems on his thighs"
+  :plenty  | _         => "his hems at his hips"
 }

@@ -46,6 +46,8 @@ pub type Scene {
   // How much has been pulled out of each row, and how much is laid in each word.
   pub readonly lost: List<Length>,
   pub readonly laid: List<Length>,
+  // How much is still in the trousers.
+  pub readonly worn: Length,
   // Where the thread leaves the trousers, and where it enters the speech.
   pub readonly loose_end: Place?,
   pub readonly needle: Place?,
@@ -56,6 +58,7 @@ pub type Scene {
 // The scene once he has said `said` millimetres of the speech, or as much of that as he can.
 pub fn Evening.scene_at(self, said: Length) -> Scene {
   claim result.laid.sum() == min(said, min(@rows.sum(), @words.sum()))
+  claim result.worn + result.lost.sum() == @rows.sum()
   claim is_used_up_to(@rows, result.lost, result.loose_end)
   claim is_used_up_to(@words, result.laid, result.needle)
 
@@ -80,6 +83,7 @@ pub fn Evening.scene_at(self, said: Length) -> Scene {
   Scene {
     lost: share_out(@rows, drawn),
     laid: share_out(@words, drawn),
+    worn: @supply() - drawn,
     loose_end: place_of(@rows, drawn),
     needle: place_of(@words, drawn),
     hem: hem_after(@rows, drawn),

@@ -37,6 +37,15 @@ pub table knit_name(row_count: RowCount) -> Str {
   else    => "fine"
 }
 
+// How much of the trousers is left. A scrap is up to about two rows of the waistband.
+pub type Remnant = nothing | scrap | plenty
+
+pub table remnant(left: Length) -> Remnant {
+  0        => :nothing
+  1..=3000 => :scrap
+  else     => :plenty
+}
+
 // The width of one leg, seen from the front.
 pub fn leg_width(flare: Flare, height: Height) -> Length {
   claim 60 <= result <= 220

@@ -2,15 +2,13 @@
 import ./advice { open_moves, suggest }
 import ./sampler
 import ./thread { in_words }
-
-// About two rows of the waistband.
-const largest_scrap = 3000
+import ./trousers { Remnant, remnant }
 
 pub view Verdict() {
   <div class="verdict" class.happy={sampler.outcome is :finishes(_)} role="status">
     match sampler.outcome {
       :finishes(spare) => {
-        <strong>{good_news(spare)}</strong>
+        <strong>{good_news(remnant(spare))}</strong>
         <p>"He thanks his mother in full, and is still wearing {in_words(spare)} of her wool."</p>
       }
       :gives_out(knot, short_by) => {
@@ -25,8 +23,8 @@ pub view Verdict() {
   </div>
 }
 
-fn good_news(spare: Int) -> Str {
-  if spare == 0 { return "The thread lasts, to the very last stitch." }
-  if spare <= largest_scrap { return "The thread lasts, with a scrap to spare." }
-  "The thread lasts, with plenty to spare."
+table good_news(left: Remnant) -> Str {
+  :nothing => "The thread lasts, to the very last stitch."
+  :scrap   => "The thread lasts, with a scrap to spare."
+  :plenty  => "The thread lasts, with plenty to spare."
 }

@@ -163,6 +163,6 @@ test "at any width, each kind of verdict fits its label, and doesn't move the sl
 }
 
 test "a scrap is anything from a millimetre to three metres" {
-  expect [0, 1, 3000, 3001].map(spare => good_news(spare).contains("a scrap"))
+  expect [0, 1, 3000, 3001].map(spare => good_news(remnant(spare)).contains("a scrap"))
     == [false, true, true, false]
 }
