@@ -68,6 +68,15 @@ test "if he rambles less, he finishes with a scrap to spare" {
   expect tab.texts(css(".verdict strong")) == ["The thread lasts, with plenty to spare."]
 }
 
+test "with exactly enough, he thanks her with the last of her wool" {
+  tab = open_after([:widen(0), :knit(33), :ramble(2), :drag(400)])
+  expect tab.texts(css(".verdict > *")) == [
+    "The thread lasts, to the very last stitch.",
+    "He thanks his mother in full, with the last of her wool.",
+  ]
+  expect tab.count(css(".loose")) == 0
+}
+
 fn is_described_with(tab: BrowserTab, hems: Str) -> Bool {
   tab.is_visible(role(:img, "A man in a tailcoat at a lectern, with {hems}"))
 }
