@@ -40,12 +40,23 @@ fn check_speech(tab: BrowserTab, visit: Visit) {
   expect is_same_spot(position_of(tab, ".needle"), point(600.0, 0.0) + position_of(tab, word) + tip)
 }
 
+fn check_good_news(tab: BrowserTab, spare: Int) {
+  for (words, is_so) in [
+    ("to the very last stitch", spare == 0),
+    ("with the last of her wool", spare == 0),
+    ("still wearing {in_words(spare)} of her wool", spare > 0),
+    ("a scrap to spare", 0 < spare <= 3000),
+    ("plenty to spare", spare > 3000),
+  ] {
+    expect tab.has_text(css(".verdict"), words) == is_so
+  }
+}
+
 fn check_knot(tab: BrowserTab, visit: Visit) {
   spare = visit.rows().sum() - visit.costs().sum()
   if spare >= 0 {
     expect tab.count(css(".knot, .underline")) == 0
-    expect tab.has_text(css(".verdict"), "still wearing {in_words(spare)} of her wool")
-    expect tab.has_text(css(".verdict"), "a scrap to spare") == (0 < spare <= 3000)
+    check_good_news(tab, spare)
     return
   }
 
