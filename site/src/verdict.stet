@@ -9,7 +9,14 @@ pub view Verdict() {
     match sampler.outcome {
       :finishes(spare) => {
         <strong>{good_news(remnant(spare))}</strong>
-        <p>"He thanks his mother in full, and is still wearing {in_words(spare)} of her wool."</p>
+        <p>
+          "He thanks his mother in full, "
+          if spare == 0 {
+            "with the last of her wool."
+          } else {
+            "and is still wearing {in_words(spare)} of her wool."
+          }
+        </p>
       }
       :gives_out(knot, short_by) => {
         word = sampler.words[knot.piece]
