@@ -79,6 +79,12 @@ pub fn end_of(tab: BrowserTab, selector: Str) -> Point {
   points(tab, selector, "d").last() else panic("the path is empty")
 }
 
+// The millimetres of loose thread, along its kinks.
+pub fn loose_length(tab: BrowserTab) -> F64 {
+  bends = points(tab, ".loose .strand", "d")
+  3.0 * List.filled_by(bends.size - 1, i => bends[i].distance_to(bends[i + 1])).sum()
+}
+
 const graph_styles: Str = embed "graph.css"
 
 // The graph's marker and the round end of a stitch cover this much between them.
