@@ -3,7 +3,7 @@ import test_tabs { BrowserTab, css, open_tab, role, wait }
 import ./geometry { Point, point }
 import ./man { check_undershorts }
 import ./measuring {
-  dashes_of, end_of, evening_slider, numbers, points, position_of, thread_in, thread_in_trousers,
+  check_dangling_end, dashes_of, end_of, evening_slider, numbers, points, position_of, thread_in, thread_in_trousers,
   thread_in_words, widest_gap,
 }
 import ./scale { loops_match, stitches_match }
@@ -114,7 +114,9 @@ fn check_man(tab: BrowserTab, visit: Visit) {
   start = points(tab, ".loose .strand", "d")[0]
   expect is_plotted_at(start, point(first_loop.x, ankles.y - (F64(gone) + 0.5) * row_height))
   expect (first_loop.y - start.y).abs() < 0.52 * row_height
-  if not is_finished {
+  if is_finished {
+    check_dangling_end(tab, rows.sum() - visit.said())
+  } else {
     eye = position_of(tab, ".needle") + point(17.0, -29.0)
     expect is_same_spot(end_of(tab, ".loose .strand"), eye)
   }

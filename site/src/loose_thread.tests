@@ -1,6 +1,8 @@
 import test_tabs { css }
-import ./measuring { loose_length }
-import ./visit { open_after }
+import ./measuring { check_dangling_end, loose_length, thread_in_trousers }
+import ./scale { every_pattern, every_unpicking, loops_match }
+import ./visit { Step, Visit, open_after }
+import ./speech
 
 with test_tabs
 
@@ -12,4 +14,23 @@ test "without the agent, the end that dangles can be seen, and is no more than h
 
 test "without the committee, he has 1,873 mm, and the whole end dangles" {
   expect (loose_length(open_after([:snip(:committee), :drag(400)])) - 113.4).abs() < 0.1
+}
+
+test "in every setting that leaves him under 13 cm, he's drawn with just that, and it's a scrap" {
+  set_time_limit(120s)
+  ramble = each(0..=speech.most_ramble)
+  for pattern in every_pattern() {
+    (flare, row_count) = (pattern.flare, pattern.row_count)
+    for unpicked in every_unpicking() {
+      spare = -Visit { flare, row_count, ramble, unpicked }.shortfall()
+      if spare is not 1..=129 { continue }
+      steps = [Step.drag(400), :widen(flare), :knit(row_count), :ramble(ramble)]
+      tab = open_after(steps + unpicked.map(topic => Step.snip(topic)))
+      check_dangling_end(tab, spare)
+      expect loops_match(thread_in_trousers(tab), spare)
+      expect tab.has_text(css(".verdict"), "a scrap to spare")
+      expect tab.count(css("[aria-label*='a scrap of trousers']")) == 1
+      tab.close()
+    }
+  }
 }

@@ -85,6 +85,11 @@ pub fn loose_length(tab: BrowserTab) -> F64 {
   3.0 * List.filled_by(bends.size - 1, i => bends[i].distance_to(bends[i + 1])).sum()
 }
 
+// The snipped end is 113.4 mm long, or else all that he has to spare, and never more.
+pub fn check_dangling_end(tab: BrowserTab, spare: Int) {
+  expect min(F64(spare), 113.4) - 0.1 < loose_length(tab) <= min(F64(spare), 113.5)
+}
+
 const graph_styles: Str = embed "graph.css"
 
 // The graph's marker and the round end of a stitch cover this much between them.
