@@ -1,6 +1,6 @@
 // The needle, and the thread on its way there from the hem. This is drawn over the stage, and
 // reaches out of it to the speech.
-import ./geometry { Point, point }
+import ./geometry { Point, cut_to, line_through, point, to_units }
 import ./knitting
 import ./layout { ankles, stage_height, stage_width }
 import ./needlework { Thread }
@@ -22,25 +22,26 @@ pub view LooseThread() {
       </g>
     }
     if @hem_end is some(start) {
-      // Once the speech is over, the thread is snipped and its end dangles.
-      end = @needle_tip.map(tip => tip + needle_eye) else (start + point(9.0, 34.0))
-      <Thread class="loose wool" d={slack_path(start, end)}/>
+      bends = match @needle_tip {
+        some(tip) => slack(start, tip + needle_eye)
+        // Once the speech is over, the thread is snipped, and no more dangles than he has left.
+        none => cut_to(slack(start, start + point(9.0, 34.0)), to_units(sampler.scene.worn))
+      }
+      <Thread class="loose wool" d={line_through(bends)}/>
     }
   </svg>
 }
 
 // A thread that sags between two points, and is still kinked near the knitting that it came from.
-fn slack_path(start: Point, end: Point) -> Text {
+fn slack(start: Point, end: Point) -> List<Point> {
   span = start.distance_to(end)
   sag = point(
     start.toward(end, 0.45).x,
     min(max(start.y, end.y) + span * 0.14, max(end.y, stage_height)),
   )
-  points = List.filled_by(161, step => {
+  List.filled_by(161, step => {
     along = F64(step) / 160.0
     kink = (along * span / 2.6).sin() * 3.0 * (1.0 - along).powi(4)
     start.toward(sag, along).toward(sag.toward(end, along), along) + point(-kink * 0.6, kink)
   })
-
-  "M{points.map(it => it.svg()).join("L")}"
 }

@@ -1,8 +1,7 @@
 import test_tabs { css }
 import ./measuring { check_dangling_end, loose_length, thread_in_trousers }
-import ./scale { every_pattern, every_unpicking, loops_match }
+import ./scale { every_unpicking, loops_match }
 import ./visit { Step, Visit, open_after }
-import ./speech
 
 with test_tabs
 
@@ -18,9 +17,8 @@ test "without the committee, he has 1,873 mm, and the whole end dangles" {
 
 test "in every setting that leaves him under 13 cm, he's drawn with just that, and it's a scrap" {
   set_time_limit(120s)
-  ramble = each(0..=speech.most_ramble)
-  for pattern in every_pattern() {
-    (flare, row_count) = (pattern.flare, pattern.row_count)
+  (flare, ramble) = (each(0..=10), each(0..=10))
+  for row_count in 24..=45 {
     for unpicked in every_unpicking() {
       spare = -Visit { flare, row_count, ramble, unpicked }.shortfall()
       if spare is not 1..=129 { continue }
