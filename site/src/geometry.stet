@@ -28,7 +28,10 @@ pub fn cut_to(points: [Point], length: F64) -> List<Point> {
   var left = max(length - 0.01, 0.0)
   for i in 1..written.size {
     step = written[i - 1].distance_to(written[i])
-    if step > left { return written[..i] + [written[i - 1].toward(written[i], left / step)] }
+    if step > left {
+      return written[..i] + [written[i - 1].toward(written[i], left / step)]
+    }
+
     left -= step
   }
 
