@@ -17,7 +17,39 @@ test "the needle can stop in the middle of a stitch" {
   expect letter.point_at(5).svg() == "6.32,-17.58"
 }
 
+const accented = "áàâäçéèêëíìîïñóòôöúùûü"
+pub const hand = "abcdefghijklmnopqrstuvwxyzABCDEFGHIJKLMNOPQRSTUVWXYZ0123456789.,?!'-{accented}"
+
+fn each_letter_of(text: Str) -> List<Lettering> { text.chars.list().map(it => Lettering("{it}")) }
+
+test "his hand has just these characters" {
+  letters = hand.chars.list()
+  for code in 0..=0x10ffff {
+    letter = Char.of(code) else continue
+    expect alphabet.has(letter) == letters.has(letter)
+  }
+}
+
 test "no stitch of any charted letter is free" {
-  letters = Lettering("abcdefghijklmnopqrstuvwxyzABCEFGHIMNOPSTWY.,?")
-  expect letters.stitches.all(stitch => stitch.length > 0)
+  expect Lettering(hand).stitches.all(stitch => stitch.length > 0)
+}
+
+test "no two letters are stitched alike, and none is wider than an M" {
+  letters = each_letter_of(hand)
+  expect Set.of(letters.map(letter => letter.path())).size == letters.size
+  expect letters.all(letter => letter.width <= Lettering("M").width)
+}
+
+test "every accent takes thread" {
+  plain = each_letter_of("aaaaceeeeiiiinoooouuuu")
+  for i, letter in each_letter_of(accented) { expect letter.length() > plain[i].length() }
+}
+
+test "the letters of his own speech cost what they always have" {
+  letters = each_letter_of("abcdefghijklmnopqrstuvwxyzABCEFGHIMNOPSTWY.,?")
+  expect letters.map(letter => letter.length()) == [
+    127, 169, 82, 155, 110, 135, 200, 195, 73, 147, 188, 138, 173, 127, 101, 176, 149, 83, 92, 115,
+    127, 99, 156, 114, 203, 112, 178, 200, 132, 146, 150, 155, 161, 116, 241, 185, 162, 149, 121,
+    125, 221, 108, 4, 13, 74,
+  ]
 }
