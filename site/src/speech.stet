@@ -49,8 +49,11 @@ pub table ramble_name(ramble: Ramble) -> Str {
 // A word's number is its position in the draft.
 pub data Word { key number: Size, topic: Topic, text: Text, lettering: Lettering }
 
-// The word without its punctuation.
-pub fn Word.bare(self) -> Text { @text.replace(",", "").replace(".", "").replace("?", "") }
+// The word without the punctuation at its end, unless that's all there is.
+pub fn Word.bare(self) -> Text {
+  last = @text.bytes.find_last_where(byte => byte is not '.' | ',' | '?' | '!') else return @text
+  @text[..last + 1]
+}
 
 // Every word that's drafted on the cloth, whether or not it's been unpicked since.
 pub fn draft(ramble: Ramble) -> List<Word> {

@@ -25,3 +25,18 @@ test "every draft has all seven paragraphs in order, from the greeting to his mo
   expect words == words.sorted_by(word => Int(word.topic))
   expect words.first()?.topic == :greeting and words.last()?.topic == :mother
 }
+
+fn named(text: Str) -> Text {
+  Word { number: 0, topic: :cat, text, lettering: Lettering(text) }.bare()
+}
+
+test named {
+  "mother," => "mother"
+  "Zoë?!.," => "Zoë"
+  "1,000"   => "1,000"
+  "...a.m." => "...a.m"
+  "Jones'"  => "Jones'"
+  "-!"      => "-"
+  "?!"      => "?!"
+  "."       => "."
+}
