@@ -1,5 +1,5 @@
 // What can be done about a thread that's too short.
-import ./speech { Ramble, Topic }
+import ./speech { Ramble, Topic, has_aside }
 import ./trousers { Trousers, flares, most_rows }
 
 // The moves, in the order that they're suggested.
@@ -10,14 +10,13 @@ pub table Move | phrase: Str {
   unpick       | "unpick someone"
 }
 
-// Whenever he's short, each of these would help. Rambling less wouldn't if all his asides were
-// unpicked, but then any trousers are enough. advice.tests tries every setting.
-pub fn open_moves(pattern: Trousers, ramble: Ramble, unpicked: [Topic]) -> List<Move> {
+// Whenever he's short, each of these would help. `topics` are the paragraphs that he means to say.
+pub fn open_moves(pattern: Trousers, ramble: Ramble, topics: [Topic]) -> List<Move> {
   Move.all.filter(move => match move {
     :widen => pattern.flare < flares
     :knit_finer => pattern.row_count < most_rows
-    :ramble_less => ramble > 0
-    :unpick => Topic.all.any(topic => topic.can_unpick and not unpicked.has(topic))
+    :ramble_less => topics.any(topic => has_aside(topic, ramble))
+    :unpick => topics.any(topic => topic.can_unpick)
   })
 }
 

@@ -35,7 +35,8 @@ pub data Layout { starts: List<Point>, height: F64 }
 // Lays out a draft, with its paragraphs spread to fill the height of the stage.
 pub fn lay_out(words: [Word], panel: Panel) -> Layout {
   tight = wrap(words, panel, 0.0)
-  gap = ((stage_height - tight.height) / F64(Topic.all.size - 1)).floor().clamp(10.0, widest_gap)
+  paragraphs = Topic.all.count(topic => words.any(word => word.topic == topic))
+  gap = ((stage_height - tight.height) / F64(paragraphs - 1)).floor().clamp(10.0, widest_gap)
   spread = wrap(words, panel, gap)
   Layout { ..spread, height: max(spread.height, stage_height) }
 }

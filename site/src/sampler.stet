@@ -21,6 +21,7 @@ pub var is_playing = false
 
 pub live draft = speech.draft(@ramble)
 pub live words = speech.spoken(@draft, @unpicked)
+pub live topics = Topic.all.filter(topic => @words.any(word => word.topic == topic))
 
 pub live tonight = Evening {
   rows: @pattern.rows(),

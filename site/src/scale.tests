@@ -48,7 +48,7 @@ pub fn every_pattern() -> List<Trousers> {
 
 pub fn every_unpicking() -> List<List<Topic>> {
   var choices: List<List<Topic>> = [[]]
-  for topic in Topic.all {
+  for topic in speech.his_topics {
     if topic.can_unpick { choices += choices.map(others => others + [topic]) }
   }
 

@@ -5,16 +5,21 @@ pub const most_ramble = 10
 
 pub type Ramble = Int where 0 <= it <= most_ramble
 
-// The paragraphs, in order.
-pub table Topic | label: Str      | can_unpick: Bool {
-  greeting      | "the greeting"  | false
-  committee     | "the committee" | true
-  agent         | "the agent"     | true
-  rivals        | "the rivals"    | true
-  teacher       | "the teacher"   | true
-  cat           | "the cat"       | true
-  mother        | "his mother"    | false
+// The paragraphs, in order. Three are kept for the visitor's guests, each of whom has a seat.
+pub table Topic | can_unpick: Bool | seat: Size? {
+  greeting      | false            | none
+  committee     | true             | none
+  agent         | true             | none
+  rivals        | true             | none
+  teacher       | true             | none
+  cat           | true             | none
+  first_guest   | true             | 0
+  second_guest  | true             | 1
+  third_guest   | true             | 2
+  mother        | false            | none
 }
+
+pub const his_topics = Topic.all.filter(topic => topic.seat is none)
 
 // Each sentence comes with the least that he has to ramble to say it.
 const sentences: List<(Topic, Ramble, Text)> = [
@@ -55,15 +60,29 @@ pub fn Word.bare(self) -> Text {
   @text[..last + 1]
 }
 
+// The words of one paragraph. `thanks` has what he says to each guest, and an empty seat has none.
+fn paragraph(topic: Topic, ramble: Ramble, thanks: [Text]) -> List<Text> {
+  if topic.seat is some(seat) { return words_of(thanks.get(seat) else return []) }
+  sentences
+    .filter(((about, least_ramble, _)) => about == topic and least_ramble <= ramble)
+    .flat_map(((_, _, sentence)) => words_of(sentence))
+}
+
+fn words_of(text: Str) -> List<Text> { text.words().list().map(word => Text(word)) }
+
+// Whether he'd say less on this topic if he didn't ramble.
+pub fn has_aside(topic: Topic, ramble: Ramble) -> Bool {
+  sentences.any(((about, least_ramble, _)) => about == topic and 0 < least_ramble <= ramble)
+}
+
 // Every word that's drafted on the cloth, whether or not it's been unpicked since.
-pub fn draft(ramble: Ramble) -> List<Word> {
+pub fn draft(ramble: Ramble, thanks: [Text] = []) -> List<Word> {
   // A word's place on the cloth is looked up by its number.
   claim every i in 0..result.size { result[i].number == i }
 
   var words = List<Word>()
-  for (topic, least_ramble, sentence) in sentences {
-    if least_ramble > ramble { continue }
-    for text in sentence.words() {
+  for topic in Topic.all {
+    for text in paragraph(topic, ramble, thanks) {
       words.push(Word { number: words.size, topic, text, lettering: Lettering(text) })
     }
   }

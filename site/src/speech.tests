@@ -21,7 +21,7 @@ test "unpicking a paragraph takes out just its words" {
 
 test "every draft has all seven paragraphs in order, from the greeting to his mother" {
   words = draft(each(0..=10))
-  expect Topic.all.all(topic => words.any(word => word.topic == topic))
+  expect his_topics.size == 7 and his_topics.all(topic => words.any(word => word.topic == topic))
   expect words == words.sorted_by(word => Int(word.topic))
   expect words.first()?.topic == :greeting and words.last()?.topic == :mother
 }
@@ -39,4 +39,15 @@ test named {
   "-!"      => "-"
   "?!"      => "?!"
   "."       => "."
+}
+
+test "guests are thanked in order, between the cat and his mother, however much he rambles" {
+  ramble = each(0..=10)
+  expect text_of(draft(ramble, thanks: ["To Zoë.", "And Al,", "!"]))
+    == text_of(draft(ramble)).replace("And finally,", "To Zoë. And Al, ! And finally,")
+}
+
+test "unpicking a guest takes out just their words" {
+  text = text_of(spoken(draft(0, thanks: ["One.", "Two.", "Three."]), [:second_guest]))
+  expect text.contains("loose ends. One. Three. And finally,")
 }

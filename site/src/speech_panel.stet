@@ -21,7 +21,7 @@ pub view SpeechPanel() {
       }
       <Portrait/>
     </svg>
-    for topic in Topic.all {
+    for topic in speech.his_topics {
       if topic.can_unpick { <Scissors topic={topic}/> }
     }
   </section>
@@ -67,7 +67,7 @@ view Scissors(topic: Topic) {
 
   <button
     class.restore={@is_unpicked}
-    aria-label="{@verb} {topic.label}"
+    aria-label="{@verb} the {topic.name}"
     style.top="{(first_baseline(topic) - 6.0) * 100.0 / sampler.lines.height}%"
     on.click={sampler.unpick_or_restore(topic)}
   >

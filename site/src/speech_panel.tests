@@ -61,10 +61,10 @@ test "each pair of scissors is level with the first line of its own paragraph" {
   for ramble in [0, 7, 10] {
     tab.type("How much he rambles", "{ramble}")
     words = tab.bounding_boxes(css(".word"))
-    for topic in Topic.all {
+    for topic in speech.his_topics {
       if not topic.can_unpick { continue }
       first = speech.draft(ramble).find_where(word => word.topic == topic) else panic("it's empty")
-      button = tab.bounding_box("Unpick {topic.label}")
+      button = tab.bounding_box("Unpick the {topic.name}")
       expect 0.0 < button.y + button.height / 2.0 - words[first].y < words[first].height
     }
   }

@@ -23,7 +23,7 @@ pub view Verdict() {
         <strong>"The thread gives out at “{word.bare()}”, {in_words(short_by)} short."</strong>
         <p>
           if word.topic == :mother { "So near. " } else { "He never gets to her. " }
-          {suggest(open_moves(sampler.pattern, sampler.ramble, sampler.unpicked))}
+          {suggest(open_moves(sampler.pattern, sampler.ramble, sampler.topics))}
         </p>
       }
     }

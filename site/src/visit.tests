@@ -1,9 +1,11 @@
 // A plain model of a visit to the page. It shares the draft, the cost of a word and the length of a
 // row with the page, since scale.tests measures those, and works out all the rest for itself.
 import test_tabs { BrowserTab, open_tab }
+import ./lettering { Lettering }
 import ./measuring { evening_slider }
 import ./speech { Ramble, Topic, Word, draft }
 import ./trousers { Flare, RowCount, Trousers }
+import ./wording { Wording }
 
 const drafts = List.filled_by(speech.most_ramble + 1, ramble => draft(ramble))
 
@@ -14,9 +16,17 @@ const paragraph_costs = drafts.map(words => {
 })
 
 pub type Notch = Int where 0 <= it <= 400
-pub type Unpickable = Topic where it != :greeting and it != :mother
+pub type Unpickable = Topic where it is :committee | :agent | :rivals | :teacher | :cat
 
 pub type Step = widen(Flare) | knit(RowCount) | ramble(Ramble) | snip(Unpickable) | drag(Notch)
+
+// One of the visitor's paragraphs.
+pub data Thanks { name: Text, words: List<Text>, cost: Int, is_unpicked: Bool = false }
+
+pub fn Thanks.new(wording: Wording) -> Thanks {
+  words = wording.text.split(' ').list().map(word => Text(word))
+  Thanks { name: wording.name, words, cost: words.sum(word => Lettering(word).length()) }
+}
 
 // `place` is how far the evening has been dragged, or none if that's to its end.
 pub data Visit {
@@ -24,6 +34,7 @@ pub data Visit {
   row_count: RowCount = 32,
   ramble: Ramble = 7,
   unpicked: List<Topic> = [],
+  guests: List<Thanks> = [],
   place: Int? = 0,
 }
 
@@ -66,7 +77,15 @@ pub fn open_after(steps: [Step]) -> BrowserTab {
 }
 
 pub fn Visit.words(self) -> List<Word> {
-  drafts[@ramble].filter(word => not @unpicked.has(word.topic))
+  his = drafts[@ramble].filter(word => not @unpicked.has(word.topic))
+  var words = his.filter(word => word.topic != :mother)
+  for seat, guest in @guests {
+    if guest.is_unpicked { continue }
+    topic = [Topic.first_guest, :second_guest, :third_guest][seat]
+    words += guest.words.map(text => Word { number: 0, topic, text, lettering: Lettering(text) })
+  }
+
+  words + his.filter(word => word.topic == :mother)
 }
 
 pub fn Visit.costs(self) -> List<Int> { @words().map(word => Int(word.lettering.length())) }
@@ -80,7 +99,8 @@ pub fn Visit.said(self) -> Int { min(@place else @length(), @length()) }
 
 pub fn Visit.shortfall(self) -> Int {
   kept = paragraph_costs[@ramble].filter(paragraph => not @unpicked.has(paragraph.0))
-  kept.sum(paragraph => paragraph.1) - @rows().sum()
+  thanks = @guests.sum(guest => if guest.is_unpicked { 0 } else { guest.cost })
+  kept.sum(paragraph => paragraph.1) + thanks - @rows().sum()
 }
 
 // Tries every way of making each move, and suggests those where some way leaves him less short.
@@ -89,6 +109,7 @@ pub fn Visit.advice(self) -> Text {
   finer = List.filled_by(45 - @row_count, i => Visit { ..self, row_count: 45 - i })
   briefer = List.filled_by(@ramble, ramble => Visit { ..self, ramble })
   snipped = Topic.all[1..6].map(topic => Visit { ..self, unpicked: @unpicked + [topic] })
+    + @guests.map(guest => Visit { ..self, guests: @guests.filter(other => other != guest) })
   moves = [
     ("Widen the legs", wider),
     ("Knit them finer", finer),
@@ -97,9 +118,10 @@ pub fn Visit.advice(self) -> Text {
   ]
   helpful = moves.filter(move => move.1.any(after => after.shortfall() < @shortfall()))
   match helpful.map(move => move.0) {
+    [a, b] => a + " or {b}.".lower_ascii()
     [a, b, c] => a + ", {b} or {c}.".lower_ascii()
     [a, b, c, d] => a + ", {b}, {c} or {d}.".lower_ascii()
-    else => panic("he's never short with fewer than three moves left")
+    else => panic("he's never short with fewer than two moves left")
   }
 }
 
