@@ -23,7 +23,7 @@
 }
 
 /* This keeps a focused control clear of the labels that stick to the window's edges. */
-.panels :is(button, input) { scroll-margin-block: 7.5rem 6.5rem; }
+.panels :is(button, input, textarea, form) { scroll-margin-block: 7.5rem 6.5rem; }
 
 body { min-height: 100dvh; background: #22304a; }
 main { color: var(--ink); }
@@ -31,6 +31,11 @@ main { color: var(--ink); }
 svg[role="img"] { display: block; width: 100%; overflow: visible; }
 
 .wool { color: var(--wool); }
+
+/* A button is a piece of tape that's tacked to the cloth. */
+.sewn { border: var(--tacking); background: var(--tape); color: var(--ink); box-shadow: var(--lift); }
+.sewn:hover:where(:enabled) { background: #f6dfa4; }
+.sewn.inked { border-color: var(--tape); background: var(--ink); color: var(--tape); }
 
 .pinholes {
   fill: none;

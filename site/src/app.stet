@@ -1,4 +1,5 @@
 import ./evening_bar { EveningBar }
+import ./invitation { Invitation }
 import ./lettering { Lettering }
 import ./needlework { Textures, Thread }
 import ./notes { Notes }
@@ -26,6 +27,7 @@ view Page() {
     <div class="panels {sampler.panel.name}">
       <Stage/>
       <SpeechPanel/>
+      <Invitation/>
     </div>
     <EveningBar/>
     <Notes/>

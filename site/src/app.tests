@@ -126,8 +126,16 @@ test "nothing that someone does at random breaks it" {
 }
 
 const controls: List<Text> = [
-  "Width of the legs", "Fineness of the knit", "How much he rambles", "Unpick the committee",
-  "Unpick the agent", "Unpick the rivals", "Unpick the teacher", "Unpick the cat", "Let him speak",
+  "Width of the legs",
+  "Fineness of the knit",
+  "How much he rambles",
+  "Unpick the committee",
+  "Unpick the agent",
+  "Unpick the rivals",
+  "Unpick the teacher",
+  "Unpick the cat",
+  "Thank someone",
+  "Let him speak",
   evening_slider,
 ]
 
@@ -160,7 +168,7 @@ test "tabbing into the bar, which is always in sight, doesn't scroll the man awa
   (width, height) = each((390, 700), (1280, 800))
   tab = open_tab("/")
   tab.resize(width, height)
-  tab.focus("Unpick the cat")
+  tab.focus("Thank someone")
   stage = tab.bounding_box(css(".stage"))
   for key in ["tab", "tab", "right"] { tab.press(key) }
   expect tab.is_focused(evening_slider)

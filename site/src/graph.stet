@@ -89,7 +89,7 @@ view Paragraph(band: Band) {
   <g class="band" data-topic={band.topic}>
     <rect x={from} y={top} width={to - from} height={bottom - top}/>
     <text transform="translate({(from + to) / 2.0 + 5.0} {bottom + 14.0}) rotate(-40)">
-      {band.topic.name}
+      {sampler.guests.name_of(band.topic)}
     </text>
   </g>
 }

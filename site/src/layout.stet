@@ -29,6 +29,9 @@ const line_start = 10.0
 const line_height = 33.0
 const widest_gap = 42.0
 
+// The most that a button takes, which is on a phone.
+const button_height = 52.0
+
 // `starts` has the left end of each word's baseline.
 pub data Layout { starts: List<Point>, height: F64 }
 
@@ -43,9 +46,12 @@ pub fn lay_out(words: [Word], panel: Panel) -> Layout {
 
 fn wrap(words: [Word], panel: Panel, paragraph_gap: F64) -> Layout {
   var starts = List<Point>(), pen = point(line_start, line_height)
+  var first_baseline = pen.y
   for i, word in words {
     if i > 0 and word.topic != words[i - 1].topic {
-      pen = point(line_start, pen.y + line_height + paragraph_gap)
+      // Even a paragraph of one line needs room for its scissors.
+      first_baseline = max(pen.y + line_height + paragraph_gap, first_baseline + button_height)
+      pen = point(line_start, first_baseline)
     } else if pen.x + word.lettering.width > panel.line_end {
       pen = point(line_start, pen.y + line_height)
     }

@@ -2,10 +2,12 @@
 import ./bearing
 import ./evening { Evening }
 import ./geometry { Point }
+import ./guests { Guests }
 import ./layout { Panel, lay_out }
 import ./speech { Ramble, Topic }
 import ./thread { Length, Place }
 import ./trousers { Flare, RowCount, Trousers }
+import ./wording { Wording }
 
 const mm_per_second = 1000.0
 
@@ -14,12 +16,16 @@ type Bookmark = at(Length) | end
 
 pub var pattern = Trousers { flare: 2, row_count: 32 }
 pub var ramble: Ramble = 7
-pub var unpicked: List<Topic> = []
+pub var guests = Guests()
+
+// Which of his own paragraphs are unpicked. Guests change seats, so each keeps track of that.
+var his_unpicked: List<Topic> = []
 
 var bookmark: Bookmark = :at(0)
 pub var is_playing = false
 
-pub live draft = speech.draft(@ramble)
+pub live unpicked = @his_unpicked + @guests.unpicked()
+pub live draft = speech.draft(@ramble, thanks: @guests.thanks())
 pub live words = speech.spoken(@draft, @unpicked)
 pub live topics = Topic.all.filter(topic => @words.any(word => word.topic == topic))
 
@@ -57,12 +63,16 @@ pub fn set_row_count(row_count: RowCount) { @pattern.row_count = row_count }
 pub fn set_ramble(amount: Ramble) { @ramble = amount }
 
 pub fn unpick_or_restore(topic: Topic) {
-  if @unpicked.has(topic) {
-    @unpicked.retain(other => other != topic)
+  if topic.seat is some(seat) {
+    @guests.unpick_or_restore(seat)
+  } else if @his_unpicked.has(topic) {
+    @his_unpicked.retain(other => other != topic)
   } else {
-    @unpicked.push(topic)
+    @his_unpicked.push(topic)
   }
 }
+
+pub fn add_guest(wording: Wording) { @guests.add(wording) }
 
 // Taking hold of the evening stops it from playing by itself.
 pub fn go_to(length: Length) {

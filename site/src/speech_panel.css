@@ -24,16 +24,9 @@ button {
   width: 14cqw;
   min-height: 2rem;
   padding: 0;
-  border: var(--tacking);
-  background: var(--tape);
-  color: var(--ink);
-  box-shadow: var(--lift);
   font-size: 2.4cqw;
   translate: 0 -50%;
 }
-
-button:hover { background: #f6dfa4; }
-button.restore { border-color: var(--tape); background: var(--ink); color: var(--tape); }
 
 @media (width < 900px) {
   .pencil { stroke-width: 1.4; }

@@ -21,7 +21,8 @@ pub view SpeechPanel() {
       }
       <Portrait/>
     </svg>
-    for topic in speech.his_topics {
+    for topic in Topic.all {
+      if topic.seat is some(seat) and seat >= sampler.guests.list.size { continue }
       if topic.can_unpick { <Scissors topic={topic}/> }
     }
   </section>
@@ -64,10 +65,12 @@ view Portrait() {
 view Scissors(topic: Topic) {
   live is_unpicked = sampler.unpicked.has(topic)
   live verb = if @is_unpicked { "Restore" } else { "Unpick" }
+  live whom = if topic.seat is none { "the {topic.name}" } else { sampler.guests.name_of(topic) }
 
   <button
-    class.restore={@is_unpicked}
-    aria-label="{@verb} the {topic.name}"
+    class="sewn"
+    class.inked={@is_unpicked}
+    aria-label="{@verb} {@whom}"
     style.top="{(first_baseline(topic) - 6.0) * 100.0 / sampler.lines.height}%"
     on.click={sampler.unpick_or_restore(topic)}
   >

@@ -38,6 +38,24 @@ pub data Visit {
   place: Int? = 0,
 }
 
+// Fills in the form that's open, and sends it.
+pub fn stitch_in(tab: BrowserTab, name: Str, text: Str) {
+  tab.type("Who", name)
+  tab.type("What he says", text)
+  tab.click("Stitch it in")
+}
+
+pub fn thank(tab: BrowserTab, wording: Wording) {
+  tab.click("Thank someone")
+  stitch_in(tab, wording.name, wording.text)
+}
+
+pub fn open_thanking(wordings: [Wording]) -> BrowserTab {
+  tab = open_tab("/")
+  for wording in wordings { thank(tab, wording) }
+  tab
+}
+
 // Takes a step both on the page and in the model.
 pub fn Visit.take_step(edit self, tab: BrowserTab, step: Step) {
   match step {

@@ -29,8 +29,8 @@ pub fn can_stitch(text: Str) -> Bool { text.chars.list().all(is_in_hand) }
 pub fn cost(text: Str) -> Length { text.words().list().sum(word => Lettering(word).length()) }
 
 pub table Field | label: Str {
-  name          | "Who"
-  text          | "What he says"
+  who           | "Who"
+  says          | "What he says"
 }
 
 pub type Refusal =
@@ -43,10 +43,10 @@ pub type Refusal =
 
 // Why he can't be given this, beside paragraphs that have the names in `taken`.
 pub fn Wording.refusal(self, taken: [Text]) -> Refusal? {
-  if @name.is_empty() { return :empty(:name) }
-  if @text.is_empty() { return :empty(:text) }
-  if not can_stitch(@name) { return :unstitchable(:name, first_stranger(@name)) }
-  if not can_stitch(@text) { return :unstitchable(:text, first_stranger(@text)) }
+  if @name.is_empty() { return :empty(:who) }
+  if @text.is_empty() { return :empty(:says) }
+  if not can_stitch(@name) { return :unstitchable(:who, first_stranger(@name)) }
+  if not can_stitch(@text) { return :unstitchable(:says, first_stranger(@text)) }
   if @name.char_count() > longest_name { return :long_name }
 
   // He has no accented capitals, so only ASCII letters have two cases here.
@@ -68,8 +68,8 @@ fn first_stranger(text: Str) -> Text {
 pub fn Refusal.field(self) -> Field {
   match self {
     :empty(field) | :unstitchable(field, _) => field
-    :long_name | :name_taken => :name
-    :long_word(_) | :too_costly(_) => :text
+    :long_name | :name_taken => :who
+    :long_word(_) | :too_costly(_) => :says
   }
 }
 

@@ -1,0 +1,25 @@
+// The buttons under the speech that ask the visitor to join in.
+import icons { Icon }
+import ./sampler
+import ./thank_form { ThankForm }
+
+pub view Invitation() {
+  live is_full = sampler.guests.is_full()
+
+  <div class="invitation">
+    <div class="tags">
+      <button
+        id="thank"
+        class="sewn"
+        disabled={@is_full or thank_form.is_open}
+        aria-describedby={if @is_full { "full" }}
+        on.click={thank_form.open()}
+      >
+        <Icon name={icons.heart}/>
+        "Thank someone"
+      </button>
+    </div>
+    if @is_full { <p id="full">"He has room for only three of yours. Remove one to add another."</p> }
+    <ThankForm/>
+  </div>
+}

@@ -1,0 +1,108 @@
+import test_tabs { css, open_tab, role }
+import ./measuring { evening_slider, heard, thread_in }
+import ./visit { open_after, open_thanking, stitch_in, thank }
+import ./wording { ann, ann_briefly, gran, nearly_12_m, tom }
+
+with test_tabs
+
+test "a paragraph that's added is like any other, and the thread used stays the same" {
+  tab = open_after([:drag(200)])
+  tab.click("Thank someone")
+  tab.type("Who", "Ann")
+  tab.type("What he says", ann_briefly.text)
+  expect tab.is_visible("This takes 3.0 m.")
+  tab.click("Stitch it in")
+  expect tab.texts(css(".account b")) == ["19.9 m", "19.9 m"]
+  expect tab.texts(css(".band text"))[5..] == ["cat", "Ann", "mother"]
+  expect tab.has_text(css(".notes"), "These 98 words need 49.3 m")
+  expect tab.texts(css(".verdict strong")) == ["The thread gives out at “drove”, 9.4 m short."]
+  expect tab.has_text(css(".verdict"), "He never gets to her.")
+  tab.click("Unpick Ann")
+  expect tab.texts(css(".verdict strong")) == ["The thread gives out at “mother”, 6.3 m short."]
+  expect tab.count(css(".unpicked")) == 7
+}
+
+test "the cost shows while there are words that can be stitched" {
+  tab = open_tab("/")
+  tab.click("Thank someone")
+  for (text, is_shown) in [("I", true), ("I &", false), (" I’m ", true), ("  ", false)] {
+    tab.type("What he says", text)
+    expect tab.has_text(css("form"), "This takes") == is_shown
+  }
+}
+
+test "with three, even unpicked, the button is disabled and the page says why" {
+  tab = open_thanking([ann, tom])
+  expect tab.is_enabled("Thank someone") and not tab.is_visible(css("#full"))
+  thank(tab, gran)
+  tab.click("Unpick Tom")
+  expect tab.is_disabled("Thank someone") and tab.has_text(css("#full"), "only three")
+}
+
+test "with all five of his own unpicked, rambling less helps only once he's born at dawn" {
+  tab = open_thanking([ann, tom, gran])
+  for who in ["committee", "agent", "rivals", "teacher", "cat"] { tab.click("Unpick the {who}") }
+  tab.type("Width of the legs", "0")
+  tab.type("Fineness of the knit", "24")
+  tab.type("How much he rambles", "6")
+  expect tab.texts(css(".verdict > *")) == [
+    "The thread gives out at “yours”, 1.0 m short.",
+    "So near. Widen the legs, knit them finer or unpick someone.",
+  ]
+  tab.type("How much he rambles", "7")
+  expect tab.texts(css(".verdict > *")) == [
+    "The thread gives out at “Every”, 2.8 m short.",
+    "So near. Widen the legs, knit them finer, ramble less or unpick someone.",
+  ]
+}
+
+test "what's typed is tidied, and stitched with its accents" {
+  tab = open_after([:widen(10), :drag(400)])
+  tab.click("Thank someone")
+  stitch_in(tab, "Zoë", "  Zoë   O’Neill-Díaz, for 25 years!  ")
+  expect heard(tab).contains("No matter. Zoë O'Neill-Díaz, for 25 years! And finally,")
+  expect tab.count(css(".word.done")) == 91 + 5
+  expect thread_in(tab, "[data-word='Zoë'] .strand") > F64(cost("Zoe"))
+}
+
+test "a refusal says why, keeps what was typed, and leaves the speech alone" {
+  tab = open_thanking([ann])
+  before = heard(tab)
+  tab.click("Thank someone")
+  for (name, text, why, field) in [
+    ("   ", "Hi.", "“Who” is empty", "Who"),
+    (" Al ", "   ", "“What he says” is empty", "What he says"),
+    ("Al", "Tom & Ann 🙂", "“&”", "What he says"),
+    ("Great-Aunt Jo", "Hi.", "over 12 characters", "Who"),
+    ("Mother", "Hi.", "has that name", "Who"),
+    ("ann", " It’s  me. ", "has that name", "Who"),
+    ("Al", "MMMMMMMMMMMMMMMMMMMMM", "over 20 characters", "What he says"),
+  ] {
+    stitch_in(tab, name, text)
+    expect tab.has_text(role(:alert), why) and tab.is_focused(field)
+    expect tab.value("Who") == name and tab.value("What he says") == text
+    expect heard(tab) == before
+  }
+}
+
+test "a paragraph may take 12 m and no more, so flares still buy it" {
+  tab = open_after([:knit(24)])
+  tab.click("Thank someone")
+  stitch_in(tab, "Wife", "{nearly_12_m} i.")
+  expect tab.has_text(role(:alert), "4 mm over 12 m")
+  stitch_in(tab, "Wife", "{nearly_12_m} i")
+  expect tab.texts(css(".notes b"))[2..4] == ["12.2 m", "12.0 m"]
+}
+
+test "Cancel and Escape add nothing, give the focus back, and leave the next form empty" {
+  tab = open_tab("/")
+  before = tab.screen()
+  tab.press_in("Thank someone", "enter")
+  expect tab.is_focused("Who")
+  tab.type("Who", "Al")
+  tab.type("What he says", "Hi.")
+  if each(true, false) { tab.click("Cancel") } else { tab.press("escape") }
+  expect tab.screen() == before and tab.is_focused("Thank someone")
+  tab.press("enter")
+  expect tab.value("Who") == "" and tab.value("What he says") == ""
+}
