@@ -1,6 +1,6 @@
 main {
   /* The cloth is only as wide as lets the man, the speech and the slider share one screen. */
-  max-width: clamp(900px, (100dvh - 190px) * 2.03 + 48px, 1800px);
+  max-width: clamp(900px, (100dvh - 193px) * 2.03 + 48px, 1800px);
   container-type: inline-size;
   margin: 0 auto;
   padding: 0.9rem 24px 1.5rem;

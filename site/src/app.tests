@@ -112,11 +112,12 @@ test "side by side, both panels are wholly above the bar in any window from 620 
   width = each(900, 1366, 2560)
   for height in [620, 650, 680, 700, 720, 760, 800, 950, 1050] {
     tab.resize(width, height)
-    [stage, speech, bar] =
-      tab.bounding_boxes(css(".stage, .speech, .bar")) else panic("a part is missing")
+    [stage, speech, button, bar] =
+      tab.bounding_boxes(css(".stage, .speech, #thank, .bar")) else panic("a part is missing")
 
     // Where the window has room to spare, they meet the bar, to within a browser's rounding.
     expect max(stage.y + stage.height, speech.y + speech.height) < bar.y + 0.1
+    expect button.y + button.height < bar.y
   }
 }
 

@@ -8,5 +8,5 @@ p { font-size: 0.9rem; font-style: italic; line-height: 1.25; }
 /* Beside him, the buttons tuck under the last line, so that the page still fits above the bar. */
 @media (width >= 900px) {
   .invitation { position: relative; margin-top: -1.6%; }
-  button { min-height: 1.6rem; }
+  button { min-height: 1.5rem; }
 }

@@ -13,7 +13,7 @@ pub view Invitation() {
         class="sewn"
         disabled={@is_full or thank_form.is_open}
         aria-describedby={if @is_full { "full" }}
-        on.click={thank_form.open()}
+        on.click={thank_form.open(:add)}
       >
         <Icon name={icons.heart}/>
         "Thank someone"

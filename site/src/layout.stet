@@ -32,6 +32,9 @@ const widest_gap = 42.0
 // The most that a button takes, which is on a phone.
 const button_height = 52.0
 
+// A guest's paragraph has a row of buttons under it, whose middle is this far below its last line.
+pub const button_row_drop = 12.0 + button_height / 2.0
+
 // `starts` has the left end of each word's baseline.
 pub data Layout { starts: List<Point>, height: F64 }
 
@@ -39,19 +42,21 @@ pub data Layout { starts: List<Point>, height: F64 }
 pub fn lay_out(words: [Word], panel: Panel) -> Layout {
   tight = wrap(words, panel, 0.0)
   paragraphs = Topic.all.count(topic => words.any(word => word.topic == topic))
-  gap = ((stage_height - tight.height) / F64(paragraphs - 1)).floor().clamp(10.0, widest_gap)
+
+  // Guests can crowd the cloth while his paragraphs are of one line, and each needs its scissors.
+  has_guests = words.any(word => word.topic.seat is not none)
+  narrowest = if has_guests { button_height - line_height } else { 10.0 }
+  gap = ((stage_height - tight.height) / F64(paragraphs - 1)).floor().clamp(narrowest, widest_gap)
   spread = wrap(words, panel, gap)
   Layout { ..spread, height: max(spread.height, stage_height) }
 }
 
 fn wrap(words: [Word], panel: Panel, paragraph_gap: F64) -> Layout {
   var starts = List<Point>(), pen = point(line_start, line_height)
-  var first_baseline = pen.y
   for i, word in words {
     if i > 0 and word.topic != words[i - 1].topic {
-      // Even a paragraph of one line needs room for its scissors.
-      first_baseline = max(pen.y + line_height + paragraph_gap, first_baseline + button_height)
-      pen = point(line_start, first_baseline)
+      if words[i - 1].topic.seat is not none { pen.y += button_height }
+      pen = point(line_start, pen.y + line_height + paragraph_gap)
     } else if pen.x + word.lettering.width > panel.line_end {
       pen = point(line_start, pen.y + line_height)
     }

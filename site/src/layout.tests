@@ -2,7 +2,9 @@ import ./speech { draft }
 
 test "words stay inside their lines, and never overlap" {
   panel = each(Panel.beside, Panel.below)
-  words = draft(each(0..=10))
+  widest = "M".repeat(20)
+  thanks: List<Text> = ["I {widest} {widest}", ".", ". ".repeat(3000)]
+  words = draft(each(0..=10), thanks: thanks[..each(0, 3)])
   starts = lay_out(words, panel).starts
   for i, word in words {
     end = starts[i].x + word.lettering.width

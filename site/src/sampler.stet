@@ -73,6 +73,8 @@ pub fn unpick_or_restore(topic: Topic) {
 }
 
 pub fn add_guest(wording: Wording) { @guests.add(wording) }
+pub fn reword_guest(seat: Size, wording: Wording) { @guests.reword(seat, wording) }
+pub fn remove_guest(seat: Size) { @guests.remove(seat) }
 
 // Taking hold of the evening stops it from playing by itself.
 pub fn go_to(length: Length) {

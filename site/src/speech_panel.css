@@ -17,19 +17,15 @@
   stroke-dasharray: 0 99;
 }
 
-button {
-  position: absolute;
-  right: 0;
-  gap: 0.3em;
-  width: 14cqw;
-  min-height: 2rem;
-  padding: 0;
-  font-size: 2.4cqw;
-  translate: 0 -50%;
-}
+button { gap: 0.3em; min-height: 2rem; padding: 0 0.7em; font-size: 2.4cqw; }
+
+.scissors, .alterations { position: absolute; translate: 0 -50%; }
+.scissors { right: 0; width: 14cqw; padding: 0; }
+.alterations { left: 1.5%; display: flex; gap: 0.6rem; }
 
 @media (width < 900px) {
   .pencil { stroke-width: 1.4; }
-  button { width: 11cqw; min-height: 8.5cqw; font-size: 1rem; }
-  button span { display: none; }
+  button { min-height: 8.5cqw; font-size: 0.85rem; }
+  .scissors { width: 11cqw; font-size: 1rem; }
+  .scissors span { display: none; }
 }

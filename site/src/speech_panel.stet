@@ -1,9 +1,11 @@
 // The speech, pencilled on the cloth and stitched over as he says it.
 import icons { Icon }
+import ./layout { button_row_drop }
 import ./mother { Mother, hoop_radius }
 import ./needlework { EndKnot, Thread }
 import ./sampler
 import ./speech { Topic, Word }
+import ./thank_form
 import ./thread { Length, Place }
 
 pub view SpeechPanel() {
@@ -24,6 +26,7 @@ pub view SpeechPanel() {
     for topic in Topic.all {
       if topic.seat is some(seat) and seat >= sampler.guests.list.size { continue }
       if topic.can_unpick { <Scissors topic={topic}/> }
+      if topic.seat is some(seat) { <Alterations topic={topic} seat={seat}/> }
     }
   </section>
 }
@@ -68,7 +71,7 @@ view Scissors(topic: Topic) {
   live whom = if topic.seat is none { "the {topic.name}" } else { sampler.guests.name_of(topic) }
 
   <button
-    class="sewn"
+    class="sewn scissors"
     class.inked={@is_unpicked}
     aria-label="{@verb} {@whom}"
     style.top="{(first_baseline(topic) - 6.0) * 100.0 / sampler.lines.height}%"
@@ -77,4 +80,37 @@ view Scissors(topic: Topic) {
     <Icon name={if @is_unpicked { icons.undo_2 } else { icons.scissors }}/>
     <span>{@verb}</span>
   </button>
+}
+
+// These wait while the form is open, so that what's typed isn't lost or given to the wrong guest.
+view Alterations(topic: Topic, seat: Size) {
+  name = sampler.guests.name_of(topic)
+  last =
+    sampler.draft.find_last_where(word => word.topic == topic) else panic("a paragraph is empty")
+  middle = sampler.lines.starts[last].y + button_row_drop
+
+  <div class="alterations" style.top="{middle * 100.0 / sampler.lines.height}%">
+    <button
+      id="reword-{seat}"
+      class="sewn"
+      aria-label="Reword {name}"
+      disabled={thank_form.is_open}
+      on.click={thank_form.open(:reword(seat))}
+    >
+      <Icon name={icons.pencil}/>
+      "Reword"
+    </button>
+    <button
+      class="sewn"
+      aria-label="Remove {name}"
+      disabled={thank_form.is_open}
+      on.click={
+        sampler.remove_guest(seat)
+        Window.focus("thank")
+      }
+    >
+      <Icon name={icons.x}/>
+      "Remove"
+    </button>
+  </div>
 }

@@ -1,5 +1,7 @@
 import test_tabs { css, open_tab }
 import ./measuring { evening_slider, thread_in_words }
+import ./visit { open_thanking }
+import ./wording { Wording, ann, gran, nearly_12_m, tom }
 
 with test_tabs
 
@@ -66,6 +68,50 @@ test "each pair of scissors is level with the first line of its own paragraph" {
       first = speech.draft(ramble).find_where(word => word.topic == topic) else panic("it's empty")
       button = tab.bounding_box("Unpick the {topic.name}")
       expect 0.0 < button.y + button.height / 2.0 - words[first].y < words[first].height
+    }
+  }
+}
+
+test "with guests, no button covers a word, his mother or another button" {
+  set_time_limit(120s)
+  tab = open_thanking([
+    Wording("Ms", "M".repeat(20)),
+    Wording("Wife", nearly_12_m),
+    Wording("Al", "gj"),
+  ])
+  tab.resize(each(320, 899, 900, 1280), 800)
+  for ramble in [0, 4, 10] {
+    tab.type("How much he rambles", "{ramble}")
+    expect not tab.overflows_horizontally(css("html"))
+    buttons = tab.bounding_boxes(css(".panels button, .mother"))
+    words = tab.bounding_boxes(css(".word"))
+    for i, button in buttons {
+      expect not buttons[..i].any(other => other.overlaps(button))
+      expect not words.any(word => word.overlaps(button))
+    }
+  }
+}
+
+test "a longer speech lengthens the cloth, and its end can be scrolled clear of the bar" {
+  set_time_limit(120s)
+  tab = open_thanking([ann, tom, gran])
+  tab.type("Width of the legs", "10")
+  tab.type("Fineness of the knit", "45")
+  tab.type("How much he rambles", "10")
+  expect tab.has_text(css(".notes"), "These 147 words need 72.7 m")
+  expect tab.has_text(css(".verdict"), "still wearing 1.7 m")
+  for (width, height) in [(1280, 800), (320, 700)] {
+    tab.resize(width, height)
+    tab.scroll_by(css(".bar"), 0.0, tab.bounding_box(css(".mother")).y - 400.0)
+    bar = tab.bounding_box(css(".bar"))
+    for part in tab.bounding_boxes(css("[data-word='Mum.'], .mother")) {
+      expect 0.0 < part.y and part.y + part.height < bar.y
+    }
+
+    // A slanted letter's box leans over its neighbour's, so layout.tests checks along each line.
+    words = tab.bounding_boxes(css(".word"))
+    for i in 2..words.size {
+      expect not words[..i - 1].any(other => other.overlaps(words[i]))
     }
   }
 }

@@ -26,4 +26,5 @@ textarea { max-height: 7.5rem; }
 .cost { min-height: 1lh; font-style: italic; }
 .refusal { color: var(--wool); font-weight: 700; overflow-wrap: anywhere; }
 
-footer { margin: 0; }
+p, footer { margin: 0; }
+footer { padding: 0; border: 0; }

@@ -3,37 +3,64 @@ import ./sampler
 import ./thread { in_words }
 import ./wording { Field, Refusal, Wording, can_stitch, cost }
 
-pub var is_open = false
+pub type Purpose = add | reword(seat: Size)
 
-pub fn open() { @is_open = true }
+var purpose: Purpose? = none
+pub live is_open = @purpose is not none
 
+pub fn open(to: Purpose) { @purpose = to }
+
+// The focus goes back to the button that opened the form, or if that's disabled, to the last guest.
 fn close() {
-  @is_open = false
-  Window.focus("thank")
+  Window.focus(match @purpose {
+    some(:reword(seat)) => "reword-{seat}"
+    _ if sampler.guests.is_full() => "reword-{sampler.guests.list.size - 1}"
+    else => "thank"
+  })
+
+  @purpose = none
 }
 
 pub view ThankForm() {
-  if @is_open { <Form/> }
+  match @purpose {
+    some(:add) => <Form first={Wording("", "")}/>
+    some(:reword(seat)) => <Form first={sampler.guests.list[seat].wording}/>
+    none => {}
+  }
 }
 
-view Form() {
-  var name = ""
-  var text = ""
+fn give_to_him(wording: Wording) {
+  if @purpose is some(:reword(seat)) {
+    sampler.reword_guest(seat, wording)
+  } else {
+    sampler.add_guest(wording)
+  }
+}
+
+// Shows the whole form, or in a short window, at least this field.
+fn go_to_field(field: Field) {
+  Window.scroll_into_view("thanks")
+  Window.scroll_into_view(field.name)
+  Window.focus(field.name)
+}
+
+view Form(first: Wording) {
+  var name = first.name
+  var text = first.text
   var refusal: Refusal? = none
   live typed = Wording(@name, @text)
 
   fn stitch_in() {
-    sampler.add_guest(@typed) catch why {
+    give_to_him(@typed) catch why {
       @refusal = why
-      Window.focus(why.field().name)
-      Window.scroll_into_view("thanks")
+      go_to_field(why.field())
       return
     }
 
     close()
   }
 
-  task come_into_sight { Window.scroll_into_view("thanks") }
+  task come_into_sight { go_to_field(:who) }
 
   <form
     id="thanks"
@@ -46,7 +73,6 @@ view Form() {
       {Field.who.label}
       <input
         id="who"
-        autofocus
         autocomplete="off"
         aria-invalid={@refusal?.field() == :who}
         value={edit @name}

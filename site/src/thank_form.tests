@@ -1,5 +1,6 @@
-import test_tabs { css, open_tab, role }
-import ./measuring { evening_slider, heard, thread_in }
+import test_tabs { BrowserTab, css, open_tab, role }
+import ./measuring { evening_slider, heard, thread_in, thread_in_trousers }
+import ./scale { loops_match }
 import ./visit { open_after, open_thanking, stitch_in, thank }
 import ./wording { ann, ann_briefly, gran, nearly_12_m, tom }
 
@@ -105,4 +106,73 @@ test "Cancel and Escape add nothing, give the focus back, and leave the next for
   expect tab.screen() == before and tab.is_focused("Thank someone")
   tab.press("enter")
   expect tab.value("Who") == "" and tab.value("What he says") == ""
+}
+
+fn is_wearing(tab: BrowserTab, length: Int) -> Bool { loops_match(thread_in_trousers(tab), length) }
+
+test "an evening that's at its end stays there as a paragraph is reworded and removed" {
+  tab = open_thanking([ann_briefly])
+  tab.click("Unpick the agent")
+  tab.click("Unpick the rivals")
+  tab.type(evening_slider, "400")
+  expect is_wearing(tab, 1653) and tab.has_text(css(".verdict"), "a scrap to spare")
+
+  tab.click("Reword Ann")
+  expect tab.value("Who") == "Ann" and tab.value("What he says") == ann_briefly.text
+  stitch_in(tab, "Ann", ann.text)
+  expect tab.value(evening_slider) == "400"
+  expect tab.count(css("[aria-label*='only his undershorts']")) == 1
+  expect tab.texts(css(".verdict strong")) == ["The thread gives out at “yours”, 70 cm short."]
+
+  tab.click("Remove Ann")
+  expect is_wearing(tab, 4751) and tab.has_text(css(".verdict"), "plenty to spare")
+}
+
+test "a guest who's added again goes last, and one who's reworded stays put, and unpicked" {
+  tab = open_thanking([ann, tom, gran])
+  tab.click("Remove Tom")
+  thank(tab, tom)
+  expect tab.texts(css(".band text"))[5..] == ["cat", "Ann", "Gran", "Tom", "mother"]
+
+  tab.click("Unpick Gran")
+  tab.click("Reword Gran")
+  stitch_in(tab, "Nan", "Hi, Nan.")
+  tab.click("Restore Nan")
+  expect tab.texts(css(".band text"))[5..] == ["cat", "Ann", "Nan", "Tom", "mother"]
+  expect heard(tab).contains("in the car. Hi, Nan. Tom lent")
+}
+
+test "while one guest is being reworded, nobody can be added, reworded or removed" {
+  tab = open_thanking([ann, tom])
+  before = tab.screen()
+  tab.click("Reword Tom")
+  tab.type("What he says", "Never mind.")
+  expect ["Thank someone", "Reword Ann", "Remove Ann", "Remove Tom"].all(it => tab.is_disabled(it))
+  tab.click("Cancel")
+  expect tab.screen() == before
+}
+
+test "the focus is never left on a button that's disabled or gone" {
+  tab = open_thanking([ann, tom, gran])
+  expect tab.is_focused("Reword Gran")
+  tab.press_in("Reword Ann", "enter")
+  tab.press("enter")
+  expect tab.is_focused("Reword Ann")
+  tab.press("tab")
+  tab.press("enter")
+  expect tab.count("Remove Ann") == 0 and tab.is_focused("Thank someone")
+}
+
+test "the form opens in sight, covers no words, and stays in sight when it refuses" {
+  set_time_limit(120s)
+  (width, height) = each((320, 700), (900, 620), (1280, 800))
+  tab = open_thanking([ann])
+  tab.resize(width, height)
+  for button in ["Thank someone", "Stitch it in"] {
+    tab.click(button)
+    form = tab.bounding_box(css("form"))
+    expect form.y >= 0.0 and form.y + form.height <= F64(height)
+    expect not tab.bounding_boxes(css(".word, .verdict, .bar")).any(part => part.overlaps(form))
+    expect not tab.overflows_horizontally(css("html"))
+  }
 }

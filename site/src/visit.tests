@@ -45,9 +45,12 @@ pub fn stitch_in(tab: BrowserTab, name: Str, text: Str) {
   tab.click("Stitch it in")
 }
 
+// Pasting is much quicker than typing.
 pub fn thank(tab: BrowserTab, wording: Wording) {
   tab.click("Thank someone")
-  stitch_in(tab, wording.name, wording.text)
+  tab.paste("Who", wording.name)
+  tab.paste("What he says", wording.text)
+  tab.click("Stitch it in")
 }
 
 pub fn open_thanking(wordings: [Wording]) -> BrowserTab {
