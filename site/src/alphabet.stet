@@ -119,33 +119,33 @@ table Accent | strokes: Str {
 }
 
 table accented(letter: Char) -> (Char, Accent)? {
-  'á' => ('a', :acute)
-  'à' => ('a', :grave)
-  'â' => ('a', :circumflex)
-  'ä' => ('a', :diaeresis)
-  'ç' => ('c', :cedilla)
-  'é' => ('e', :acute)
-  'è' => ('e', :grave)
-  'ê' => ('e', :circumflex)
-  'ë' => ('e', :diaeresis)
-  'í' => ('i', :acute)
-  'ì' => ('i', :grave)
-  'î' => ('i', :circumflex)
-  'ï' => ('i', :diaeresis)
-  'ñ' => ('n', :tilde)
-  'ó' => ('o', :acute)
-  'ò' => ('o', :grave)
-  'ô' => ('o', :circumflex)
-  'ö' => ('o', :diaeresis)
-  'ú' => ('u', :acute)
-  'ù' => ('u', :grave)
-  'û' => ('u', :circumflex)
-  'ü' => ('u', :diaeresis)
+  'á'  => ('a', :acute)
+  'à'  => ('a', :grave)
+  'â'  => ('a', :circumflex)
+  'ä'  => ('a', :diaeresis)
+  'ç'  => ('c', :cedilla)
+  'é'  => ('e', :acute)
+  'è'  => ('e', :grave)
+  'ê'  => ('e', :circumflex)
+  'ë'  => ('e', :diaeresis)
+  'í'  => ('i', :acute)
+  'ì'  => ('i', :grave)
+  'î'  => ('i', :circumflex)
+  'ï'  => ('i', :diaeresis)
+  'ñ'  => ('n', :tilde)
+  'ó'  => ('o', :acute)
+  'ò'  => ('o', :grave)
+  'ô'  => ('o', :circumflex)
+  'ö'  => ('o', :diaeresis)
+  'ú'  => ('u', :acute)
+  'ù'  => ('u', :grave)
+  'û'  => ('u', :circumflex)
+  'ü'  => ('u', :diaeresis)
   else => none
 }
 
 table middle_of(base: Char) -> F64 {
-  'i' => 2.0
+  'i'        => 2.0
   'n' or 'u' => 5.3
-  else => 4.0
+  else       => 4.0
 }

@@ -7,7 +7,6 @@ svg[role="img"] {
   cursor: ew-resize;
   touch-action: pan-y pinch-zoom;
   user-select: none;
-  font-size: 14px;
 }
 
 text { fill: currentColor; font-style: italic; }
@@ -17,6 +16,7 @@ path { fill: none; stroke: currentColor; stroke-linecap: round; }
 
 .band rect { fill: rgb(38 59 94 / 0.03); }
 .band:nth-child(even) rect { fill: rgb(38 59 94 / 0.1); }
+.tie { stroke-width: 1.1; opacity: 0.7; }
 .band text { text-anchor: end; }
 .band[data-topic="mother"] rect { fill: rgb(229 120 138 / 0.28); }
 .band[data-topic="mother"] text { fill: var(--wool); font-weight: 700; }
@@ -37,6 +37,5 @@ path { fill: none; stroke: currentColor; stroke-linecap: round; }
 .level { stroke: var(--gold); stroke-width: 1.7; stroke-dasharray: 5 4; }
 
 @media (width < 900px) {
-  svg[role="img"] { font-size: 17px; }
   .heading { display: none; }
 }

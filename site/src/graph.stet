@@ -1,5 +1,6 @@
 // The stitched graph. It uses the stage's coordinates, and can be dragged along like the slider.
 import ./geometry { Point, point }
+import ./names { Wish }
 import ./needlework { EndKnot, FrenchKnot, Thread }
 import ./plot { Band, left, right, y_of }
 import ./sampler
@@ -53,7 +54,8 @@ pub view Graph() {
 
   <svg
     class="graph"
-    viewBox="0 230 {width} 390"
+    viewBox="0 230 {width} {sampler.stage_bottom - 230.0}"
+    font-size={sampler.panel.type_size}
     role="img"
     aria-label="A graph of the hem's height through the speech"
     on.pointerdown={take_hold(event)}
@@ -65,9 +67,7 @@ pub view Graph() {
     on.pointercancel={@grip = none}
   >
     <text class="heading" x="0" y={top - 32.0}>"The height of his hems, word by word"</text>
-    <g>
-      for band in plot.bands(sampler.words) { <Paragraph band={band}/> }
-    </g>
+    <Paragraphs/>
     <rect class="darning" x={left} y={top} width={right - left} height={bottom - top}/>
     <Axes/>
     <Comparison flare={drainpipes}/>
@@ -82,13 +82,40 @@ fn follow(event: PointerEvent) {
   sampler.go_to(plot.said_at(sampler.tonight, event.x * width / event.width))
 }
 
-view Paragraph(band: Band) {
+// A name ends this far to the right of the spot that it points at.
+const name_overhang = 5.0
+
+fn wish_for(band: Band) -> Wish {
+  middle = plot.x_of(sampler.tonight, (band.from + band.to) / 2)
+  Wish {
+    end: (middle + name_overhang).round().to_int_clamped(),
+    reach: names.reach(sampler.guests.name_of(band.topic), sampler.panel),
+  }
+}
+
+view Paragraphs() {
+  bands = plot.bands(sampler.words)
+  ends = names.spread(bands.map(band => wish_for(band)), names.spacing(sampler.panel))
+
+  <g>
+    for i, band in bands { <Paragraph band={band} name_end={F64(ends[i])}/> }
+  </g>
+}
+
+view Paragraph(band: Band, name_end: F64) {
+  name_top = names.top(sampler.guests)
   from = plot.x_of(sampler.tonight, band.from)
   to = plot.x_of(sampler.tonight, band.to)
 
   <g class="band" data-topic={band.topic}>
     <rect x={from} y={top} width={to - from} height={bottom - top}/>
-    <text transform="translate({(from + to) / 2.0 + 5.0} {bottom + 14.0}) rotate(-40)">
+    if not sampler.guests.list.is_empty() {
+      <path
+        class="tie"
+        d="M{(from + to) / 2.0} {bottom}L{name_end - name_overhang} {name_top - 9.0}"
+      />
+    }
+    <text transform="translate({name_end} {name_top}) rotate({-names.slant_degrees})">
       {sampler.guests.name_of(band.topic)}
     </text>
   </g>

@@ -19,7 +19,9 @@ pub view Invitation() {
         "Thank someone"
       </button>
     </div>
-    if @is_full { <p id="full">"He has room for only three of yours. Remove one to add another."</p> }
+    if @is_full {
+      <p id="full">"He has room for only three of yours. Remove one to add another."</p>
+    }
     <ThankForm/>
   </div>
 }

@@ -11,17 +11,17 @@ pub const ankles = point(425.0, 548.0)
 
 // The speech goes beside the stage, or below it on a narrow screen. Its lines stop short of the
 // panel's edge, to leave a margin for the scissors. Below the stage it has to be just as wide, or
-// the two wouldn't be drawn to one scale.
-pub table Panel | width: F64  | line_end: F64 {
-  beside        | 660.0       | 556.0
-  below         | stage_width | 524.0
+// the two wouldn't be drawn to one scale. The graph's type is larger on a narrow screen.
+pub table Panel | width: F64  | line_end: F64 | type_size: F64 {
+  beside        | 660.0       | 556.0         | 14.0
+  below         | stage_width | 524.0         | 17.0
 }
 
 // Converts a point in the speech's panel to the stage's coordinates.
-pub fn Panel.seen_from_stage(self, at: Point) -> Point {
+pub fn Panel.seen_from_stage(self, at: Point, stage_bottom: F64) -> Point {
   match self {
     :beside => at + point(stage_width, 0.0)
-    :below => at + point(0.0, stage_height)
+    :below => at + point(0.0, stage_bottom)
   }
 }
 

@@ -10,8 +10,9 @@ const needle_eye = point(17.0, -29.0)
 
 live hem_end = knitting.loose_end(sampler.pattern, sampler.scene).map(end => ankles + end)
 
-live needle_tip =
-  sampler.scene.needle.map(place => sampler.panel.seen_from_stage(sampler.point_in_speech(place)))
+live needle_tip = sampler.scene.needle.map(
+  place => sampler.panel.seen_from_stage(sampler.point_in_speech(place), sampler.stage_bottom)
+)
 
 pub view LooseThread() {
   <svg viewBox="0 0 {stage_width} {stage_height}" aria-hidden="true">

@@ -4,6 +4,7 @@ import ./evening { Evening }
 import ./geometry { Point }
 import ./guests { Guests }
 import ./layout { Panel, lay_out }
+import ./names
 import ./speech { Ramble, Topic }
 import ./thread { Length, Place }
 import ./trousers { Flare, RowCount, Trousers }
@@ -48,6 +49,7 @@ pub live mood = bearing.mood(@scene)
 
 pub var panel = fitting_panel()
 pub live lines = lay_out(@draft, @panel)
+pub live stage_bottom = names.stage_bottom(@guests, @panel)
 
 pub fn tonight_in(flare: Flare) -> Evening {
   Evening { ..@tonight, rows: Trousers { ..@pattern, flare }.rows() }

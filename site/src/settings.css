@@ -1,7 +1,8 @@
 /* The sliders sit in the corner of the stage that's above the graph. */
 .settings {
   position: absolute;
-  inset: 3% 51% 69% 0;
+  inset: 3.1cqw 51% auto 0;
+  height: 28.93cqw;
   display: grid;
   align-content: space-between;
 }
@@ -12,7 +13,7 @@ span { font-weight: 700; }
 i { font-weight: 400; }
 
 @media (width < 900px) {
-  .settings { inset: -2rem 51% 66% 0; }
+  .settings { top: -2rem; height: calc(35.13cqw + 2rem); }
   label { flex-direction: column; line-height: 1; }
   label > * { font-size: 3.4cqw; }
 }

@@ -2,7 +2,7 @@
 import ./bearing
 import ./graph { Graph }
 import ./knitwear { Knitwear, Pinholes }
-import ./layout { ankles, stage_height, stage_width }
+import ./layout { ankles, stage_width }
 import ./loose_thread { LooseThread }
 import ./man { Man }
 import ./sampler
@@ -14,7 +14,7 @@ pub view Stage() {
   <section class="stage" aria-label="The stage">
     <Settings/>
     <svg
-      viewBox="0 0 {stage_width} {stage_height}"
+      viewBox="0 0 {stage_width} {sampler.stage_bottom}"
       role="img"
       aria-label={bearing.describe(sampler.scene)}
     >

@@ -1,0 +1,91 @@
+import test_tabs { BrowserTab, css }
+import ./geometry { Point, point }
+import ./measuring { numbers, points }
+import ./visit { open_thanking }
+import ./wording { Wording, nearly_12_m }
+
+test "names stay put where there's room, and otherwise make way" {
+  wishes = [(20, 50), (150, 50), (300, 50), (301, 50), (302, 50)]
+  expect spread(wishes.map(((end, reach)) => Wish { end, reach }), 30) == [50, 150, 274, 304, 334]
+}
+
+// The more names follow one, the further left it can be pushed, so this is the worst case.
+test "there's room for all ten, even if the guests' are as wide as can be" {
+  panel = each(Panel.all)
+  wishes = Topic.all.map(topic => {
+    name = if topic.seat is none { Text(topic.name) } else { "W".repeat(12) }
+    Wish { end: last_end, reach: reach(name, panel) }
+  })
+
+  for i, end in spread(wishes, spacing(panel)) { expect end >= wishes[i].reach }
+}
+
+fn end_of_name(tab: BrowserTab, index: Int) -> Point {
+  placing = numbers(tab, ".band:nth-child({index + 1}) text", "transform")
+  point(placing[0], placing[1])
+}
+
+fn check_names(tab: BrowserTab, count: Int) {
+  for width in [320, 1280] {
+    tab.resize(width, 800)
+    graph = tab.bounding_box(css(".graph"))
+    boxes = tab.bounding_boxes(css(".band text"))
+    expect boxes.size == count
+
+    // They all slant alike, so two are clear if their ends are a line of type apart, across the
+    // slant.
+    line = tab.bounding_box(css("text", text: "knee")).height * 340.0 / graph.width
+    for i, box in boxes {
+      expect graph.x <= box.x and box.x + box.width <= graph.x + graph.width
+      expect box.y + box.height <= graph.y + graph.height
+      if i > 0 {
+        expect (end_of_name(tab, i) - end_of_name(tab, i - 1)).x * slant.sin() >= line
+      }
+    }
+  }
+}
+
+const brief_guests = [
+  Wording("Zoë", "Zoë O'Neill-Díaz, for 25 years!"),
+  Wording("Uncle Walter", "Hi."),
+  Wording("Aunt Winnie", "Hi."),
+]
+
+test "all ten names can be read, though two paragraphs are only “Hi.”" with test_tabs {
+  set_time_limit(120s)
+  tab = open_thanking(brief_guests)
+  expect tab.texts(css(".band text"))[5..]
+    == ["cat", "Zoë", "Uncle Walter", "Aunt Winnie", "mother"]
+  check_names(tab, 10)
+}
+
+test "the widest names aren't cut off, even on the shortest band at the far left" with test_tabs {
+  set_time_limit(120s)
+  name = each("W", "m", "O", "0").repeat(12)
+  tab = open_thanking([Wording(name, "."), Wording("Al", nearly_12_m), Wording("Bo", nearly_12_m)])
+  check_names(tab, 10)
+  for who in ["committee", "agent", "rivals", "teacher", "cat"] { tab.click("Unpick the {who}") }
+  check_names(tab, 5)
+}
+
+test "each name is tied to the middle of its own band" with test_tabs {
+  tab = open_thanking(brief_guests)
+  for topic in Topic.all {
+    band = "[data-topic={topic.name}]"
+    [from, to] = points(tab, "{band} .tie", "d") else panic("that isn't one thread")
+    middle = numbers(tab, "{band} rect", "x")[0] + numbers(tab, "{band} rect", "width")[0] / 2.0
+    expect (from.x - middle).abs() < 0.01
+    expect to.distance_to(end_of_name(tab, Int(topic))) < 11.0
+  }
+}
+
+test "on a phone, the needle still finds the knot when a name has lengthened the stage"
+    with test_tabs {
+  set_time_limit(120s)
+  tab = open_thanking([Wording("W".repeat(12), nearly_12_m)])
+  tab.type(measuring.evening_slider, "400")
+  tab.resize(320, 700)
+  (needle, knot) = (tab.bounding_box(css(".needle")), tab.bounding_box(css(".speech .bead")))
+  expect knot.x < needle.x < knot.x + knot.width
+  expect knot.y < needle.y + needle.height < knot.y + knot.height
+}
