@@ -18,6 +18,9 @@ const drift_pixels = 16.0
 // The pointer that's on the graph, and where in the window it landed.
 data Grip { pointer: Int, landing: Point, is_sliding: Bool }
 
+// Guests can make the speech so long that the lines leave no room for labels on their left.
+live is_steep = plot.x_of(sampler.tonight, sampler.tonight_in(drainpipes).length()) < 180.0
+
 pub view Graph() {
   var grip: Grip? = none
 
@@ -137,7 +140,8 @@ view Comparison(flare: Flare) {
 
   <g class="comparison" data-style={style_name(flare)}>
     <path d={plot.curve(evening, evening.length())}/>
-    <text x={label.x} y={label.y}>{style_name(flare)}</text>
+    // Any further left, "drainpipes" would cross the axis.
+    <text x={max(label.x, left + 78.0)} y={label.y}>{style_name(flare)}</text>
   </g>
 }
 
@@ -149,7 +153,11 @@ view Purchase() {
   if from < to {
     <g class="purchase">
       <path d="M{from} {top - 3.0}V{top - 11.0}H{to}V{top - 3.0}"/>
-      <text x={from - 13.0} y={top - 8.0} text-anchor="end">"flares buy him this"</text>
+      if @is_steep {
+        <text x={(from + to) / 2.0} y={top - 15.0} text-anchor="middle">"flares buy him this"</text>
+      } else {
+        <text x={from - 13.0} y={top - 8.0} text-anchor="end">"flares buy him this"</text>
+      }
     </g>
   }
 }
@@ -159,7 +167,17 @@ view Paces() {
   live lowest = sampler.tonight_in(flares)
   live is_corner_free = plot.point_at(@lowest, @lowest.length()).y < y_of(knee) - 20.0
 
-  <Pace part="thigh" height={thigh} at={point(left + 7.0, y_of(thigh) - 24.0)}/>
+  <Pace
+    part="thigh"
+    height={thigh}
+    at={
+      if @is_steep {
+        point(right - 90.0, y_of(thigh) + 18.0)
+      } else {
+        point(left + 7.0, y_of(thigh) - 24.0)
+      }
+    }
+  />
   <Pace
     part="shin"
     height={shin}

@@ -1,5 +1,7 @@
 import test_tabs { BrowserTab, css, open_tab }
 import ./measuring { dashes_of, evening_slider, numbers, open_mid_speech, points, widest_gap }
+import ./visit { open_thanking }
+import ./wording { Wording, nearly_12_m }
 
 with test_tabs
 
@@ -159,4 +161,19 @@ test "in a short speech, the stitched line still reaches the marker" {
   [start, end] = points(tab, ".rise .strand", "d") else panic("that isn't one row")
   (dash, gap) = dashes_of(".rise")
   expect start.distance_to(end) % (dash + gap) - dash <= widest_gap
+}
+
+test "in the longest speech, the graph's labels stay on it, and clear of each other" {
+  set_time_limit(120s)
+  tab = open_thanking(["Al", "Bo", "Cy"].map(name => Wording(name, nearly_12_m)))
+  tab.type("How much he rambles", "10")
+  tab.resize(each(320, 1280), 800)
+  for rows in [24, 30, 37, 39, 45] {
+    tab.type("Fineness of the knit", "{rows}")
+    graph = tab.bounding_box(css(".graph"))
+    labels = tab.bounding_boxes(css(".graph text:not(.band *, .heading)"))
+    for i, label in labels {
+      expect label.x > graph.x - 1.0 and not labels[..i].any(other => other.overlaps(label))
+    }
+  }
 }
