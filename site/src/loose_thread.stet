@@ -8,6 +8,12 @@ import ./sampler
 
 const needle_eye = point(17.0, -29.0)
 
+// How far across a slack thread is pulled down.
+const usual_belly = 0.45
+
+// On its way to a speech that's below him, the thread has to drop under the graph's names.
+live is_passing_low_names = sampler.panel == :below and sampler.stage_bottom > stage_height
+
 live hem_end = knitting.loose_end(sampler.pattern, sampler.scene).map(end => ankles + end)
 
 live needle_tip = sampler.scene.needle.map(
@@ -24,7 +30,7 @@ pub view LooseThread() {
     }
     if @hem_end is some(start) {
       bends = match @needle_tip {
-        some(tip) => slack(start, tip + needle_eye)
+        some(tip) => slack(start, tip + needle_eye, belly: if @is_passing_low_names { 0.0 } else { usual_belly })
         // Once the speech is over, the thread is snipped, and no more dangles than he has left.
         none => cut_to(slack(start, start + point(9.0, 34.0)), to_units(sampler.scene.worn))
       }
@@ -34,10 +40,10 @@ pub view LooseThread() {
 }
 
 // A thread that sags between two points, and is still kinked near the knitting that it came from.
-fn slack(start: Point, end: Point) -> List<Point> {
+fn slack(start: Point, end: Point, belly: F64 = usual_belly) -> List<Point> {
   span = start.distance_to(end)
   sag = point(
-    start.toward(end, 0.45).x,
+    start.toward(end, belly).x,
     min(max(start.y, end.y) + span * 0.14, max(end.y, stage_height)),
   )
   List.filled_by(161, step => {

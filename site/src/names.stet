@@ -44,7 +44,10 @@ pub fn stage_bottom(guests: Guests, panel: Panel) -> F64 {
   if guests.list.is_empty() { return stage_height }
   var deepest = depth(Topic.committee.name, panel)
   for guest in guests.list { deepest = max(deepest, depth(guest.wording.name, panel)) }
-  max(stage_height, (top(guests) + deepest).ceil())
+
+  // From the first line of a speech that's below, the needle stands up into the stage.
+  for_needle = if panel == :below { 22.0 } else { 0.0 }
+  max(stage_height, (top(guests) + deepest + for_needle).ceil())
 }
 
 // A name would like to end under its own band.

@@ -89,3 +89,15 @@ test "on a phone, the needle still finds the knot when a name has lengthened the
   expect knot.x < needle.x < knot.x + knot.width
   expect knot.y < needle.y + needle.height < knot.y + knot.height
 }
+
+test "on a phone, the thread from his ankle passes under all the names" with test_tabs {
+  set_time_limit(120s)
+  tab = open_thanking(brief_guests[..each(1, 3)])
+  tab.resize(320, 700)
+  stage = tab.bounding_box(css(".stage"))
+  boxes = tab.bounding_boxes(css(".band text"))
+  for bend in points(tab, ".loose .strand", "d") {
+    at = point(stage.x, stage.y) + bend * (stage.width / 600.0)
+    expect not boxes.any(box => 0.0 < at.x - box.x < box.width and 0.0 < at.y - box.y < box.height)
+  }
+}
