@@ -10,7 +10,8 @@
   transition: background-color 0.3s;
 }
 
-strong { color: var(--wool); font-size: 1.25rem; }
+strong { color: var(--wool); font-size: 1.25rem; line-height: 1.625rem; }
+strong.long { display: block; font-size: 0.9rem; }
 
 .happy { background: var(--leaf); outline-color: var(--tape); }
 .happy, .happy strong { color: var(--tape); }
@@ -24,7 +25,8 @@ strong { color: var(--wool); font-size: 1.25rem; }
    on a narrow cloth, which a short window has too. */
 @container (width < 1152px) {
   .verdict { display: grid; align-content: center; height: 4.6rem; padding-block: 0; font-size: 0.9rem; }
-  strong { font-size: 1rem; }
+  strong { font-size: 1rem; line-height: inherit; }
+  strong.long { font-size: 0.8rem; line-height: 1.15; overflow-wrap: anywhere; }
 }
 
 /* Here each of its two parts may take two lines. */

@@ -4,6 +4,9 @@ import ./sampler
 import ./thread { in_words }
 import ./trousers { Remnant, remnant }
 
+// A guest's word can be far wider than any of his own, and the label mustn't grow.
+const widest_at_full_size = 175.0
+
 pub view Verdict() {
   <div class="verdict" class.happy={sampler.outcome is :finishes(_)} role="status">
     match sampler.outcome {
@@ -20,7 +23,9 @@ pub view Verdict() {
       }
       :gives_out(knot, short_by) => {
         word = sampler.words[knot.piece]
-        <strong>"The thread gives out at “{word.bare()}”, {in_words(short_by)} short."</strong>
+        <strong class.long={word.lettering.width > widest_at_full_size}>
+          "The thread gives out at “{word.bare()}”, {in_words(short_by)} short."
+        </strong>
         <p>
           if word.topic == :mother { "So near. " } else { "He never gets to her. " }
           {suggest(open_moves(sampler.pattern, sampler.ramble, sampler.topics))}

@@ -1,6 +1,8 @@
 import test_tabs { BrowserTab, css, open_tab, role }
 import ./measuring { evening_slider, numbers }
-import ./visit { Step, Visit, open_after }
+import ./visit { Step, Visit, open_after, open_thanking }
+import ./wording { Wording, nearly_12_m }
+import ./speech
 
 with test_tabs
 
@@ -174,4 +176,26 @@ test "at any width, each kind of verdict fits its label, and doesn't move the sl
 test "a scrap is anything from a millimetre to three metres" {
   expect [0, 1, 3000, 3001].map(spare => good_news(remnant(spare)).contains("a scrap"))
     == [false, true, true, false]
+}
+
+test "none of his own words needs the smaller type" {
+  expect speech.draft(10).all(word => word.lettering.width <= widest_at_full_size)
+}
+
+test "a guest's word fits the label, however wide, and doesn't move the sliders" {
+  set_time_limit(120s)
+
+  // The first is the widest of all, and the others only just stay at full size.
+  word = each("W".repeat(20), "W".repeat(7), "!".repeat(20), "T".repeat(12))
+  tab = open_thanking([Wording("Al", "{word} {word}"), Wording("Bo", nearly_12_m)])
+  tab.type("Fineness of the knit", "31")
+  for (width, height) in [(320, 600), (480, 600), (900, 600), (1200, 800), (1280, 800)] {
+    tab.resize(width, height)
+    tab.type("Width of the legs", "0")
+    sliders = tab.bounding_box(css(".settings"))
+    tab.type("Width of the legs", "2")
+    expect tab.has_text(css(".verdict"), "“{word}”")
+    expect fits_its_label(tab) and not tab.overflows_horizontally(css(".verdict, html"))
+    expect tab.bounding_box(css(".settings")) == sliders
+  }
 }
