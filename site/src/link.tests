@@ -1,0 +1,107 @@
+import ./guests { seated }
+import ./lettering { hand }
+import ./wording { nearly_12_m }
+
+const sample = Choices {
+  pattern: Trousers { flare: 4, row_count: 35 },
+  ramble: 3,
+  his_unpicked: [:agent],
+  guests: seated([Wording("Zoë", "Who's she?")]),
+}
+
+// Links that people have sent have to go on opening. Python's zlib gave this checksum.
+const sample_link =
+  "#v=1&legs=4&rows=35&ramble=3&unpicked=agent" + "&who=Zo%C3%AB&says=Who%27s+she%3F&check=9e34956d"
+
+test "a link spells out the choices, and the opening ones need none" {
+  expect ending_for(sample) == sample_link and choices_in("/{sample_link}") == sample
+  expect ending_for(Choices {}) == "" and choices_in("/") == Choices {}
+}
+
+test "other parameters are ignored, wherever they are" {
+  expect choices_in(each("/?utm_source=x", "/#top", "/#", "/?rows=99")) == Choices {}
+  expect choices_in("/?utm_source=x{sample_link}") == sample
+  expect choices_in("/{sample_link}&utm_source=x") == sample
+  expect choices_in("/{sample_link}?utm_source=%") == sample
+}
+
+test "a link that's cut anywhere, or has any character lost or changed, is refused" {
+  for at in 1..sample_link.size {
+    expect at == 1 or choices_in(sample_link[..at]) is none
+    for wrong in ["", "x", "9", "&", "%", "🙂"] {
+      damaged = sample_link[..at] + wrong + sample_link[at + 1..]
+      expect damaged == sample_link or choices_in(damaged) is none
+    }
+  }
+}
+
+// Edits a link, and gives it the right checksum again.
+pub fn forged(address: Str, from: Str, to: Str) -> Text {
+  params = own_params(address.replace(from, to)).filter(it => it.name != "check")
+  "/#{url.build_query(sealed(params))}"
+}
+
+test "even with the right checksum, a link is refused for whatever the page would refuse" {
+  expect choices_in(forged(sample_link, "rows=35", "rows=45"))?.pattern.row_count == 45
+  expect choices_in(forged(sample_link, "&check", "&who=B&says=b&who=C&says=c&check")) is not none
+  for (from, to) in [
+    ("v=1", "v=2"), ("legs=4", "legs=11"), ("legs=4", "legs=-1"), ("rows=35", "rows=46"),
+    ("rows=35", "rows=23"), ("rows=35", "rows=35&rows=36"), ("rows=35", ""),
+    ("ramble=3", "ramble=11"), ("agent", "mother"), ("agent", "greeting"), ("agent", "Tom"),
+    ("agent", "first_guest"),
+  ] {
+    expect choices_in(forged(sample_link, from, to)) is none
+  }
+
+  additions: List<Text> = [
+    "who=B",
+    "says=b",
+    "who=+&says=b",
+    "who=B&says=",
+    "who=B&says=🙂",
+    "who=B&says=%FF",
+    "who=Great-Aunt+Jo&says=b",
+    "who=Mother&says=b",
+    "who=zoë&says=b",
+    "who=B&says={"M".repeat(21)}",
+    "who=B&says={nearly_12_m}+i.",
+    "who=B&says=b&who=C&says=c&who=D&says=d",
+  ]
+  for more in additions {
+    expect choices_in(forged(sample_link, "&check", "&{more}&check")) is none
+  }
+}
+
+// About one character in seven is a space.
+fn spelled(picks: [u8]) -> Text {
+  letters = hand.chars.list()
+  picks
+    .map(pick => if pick % 7 == 6 { " " } else { "{letters[Int(pick) % letters.size]}" })
+    .join("")
+}
+
+type Name = List<u8> where 1 <= it.size <= 12
+
+test "any choices that the page allows are read back from their link" (
+  pattern: Trousers,
+  ramble: Ramble,
+  unpicked: List<Topic>,
+  tries: List<(Name, List<u8>, Bool)>,
+) {
+  var guests = Guests()
+  for (name, text, is_unpicked) in tries {
+    if guests.is_full() { break }
+    guests.add(Wording(spelled(name), spelled(text))) catch _ { continue }
+    if is_unpicked { guests.unpick_or_restore(guests.list.size - 1) }
+  }
+
+  his_unpicked = his_topics.filter(topic => topic.can_unpick and unpicked.has(topic))
+  choices = Choices { pattern, ramble, his_unpicked, guests }
+  expect choices_in(ending_for(choices)) == choices
+}
+
+test "so are every letter of his hand, and the most words that a paragraph can have" {
+  letters = hand.chars.list().map(letter => "{letter}").join(" ")
+  choices = Choices { guests: seated([Wording("?", letters), Wording("check", ". ".repeat(3000))]) }
+  expect choices_in(ending_for(choices)) == choices
+}
