@@ -351,10 +351,10 @@ test "the notes follow the cut, and forget a longest paragraph that's unpicked" 
   _ = check_visit([:widen(5), :widen(6), :ramble(10), :snip(:committee)])
 }
 
-test "a reload puts back the opening settings, and the start of the evening" {
+test "a reload keeps the settings and who is unpicked, and goes back to the start of the evening" {
   tab = check_visit([:widen(5), :knit(27), :ramble(3), :snip(:cat), :drag(each(200, 400))])
   tab.reload()
-  check_page(tab, Visit {})
+  check_page(tab, Visit { flare: 5, row_count: 27, ramble: 3, unpicked: [:cat] })
 }
 
 type Steps = List<Step> where it.size <= 8

@@ -19,6 +19,21 @@ header {
 h1 { max-width: 33rem; margin: 0.3rem 1rem 0 0; color: var(--ink); --ply: 1.6px; }
 hgroup p { margin: 0; color: var(--ink); font-size: 1rem; font-style: italic; }
 
+/* A notice takes the place of the line under the title, so that nothing moves when it goes. */
+hgroup { display: grid; grid-template-columns: minmax(0, 1fr); gap: 0; }
+hgroup p { grid-area: 2 / 1; }
+hgroup p:has(+ [role="alert"]) { visibility: hidden; }
+
+hgroup [role="alert"] {
+  place-self: center start;
+  padding-inline: 0.8rem;
+  background: var(--wool);
+  outline: 1px dashed var(--tape);
+  outline-offset: -3px;
+  color: var(--tape);
+  box-shadow: var(--lift);
+}
+
 /* These proportions are the widths in layout.stet, so that both panels are drawn to one scale. */
 .panels { display: grid; }
 .panels.beside { grid-template-columns: minmax(0, 600fr) minmax(0, 660fr); }

@@ -1,3 +1,4 @@
+import ./address
 import ./evening_bar { EveningBar }
 import ./invitation { Invitation }
 import ./lettering { Lettering }
@@ -7,6 +8,8 @@ import ./sampler
 import ./speech_panel { SpeechPanel }
 import ./stage { Stage }
 import ./verdict { Verdict }
+
+with address.Copier = address.BrowserCopier {}
 
 const title = "And Finally, My Mother"
 
@@ -21,6 +24,7 @@ view Page() {
           </svg>
         </h1>
         <p>"His speech is stitched from his trousers. She knitted them, and she comes last."</p>
+        if address.news == :unravelled { <p role="alert">"That link has come unravelled."</p> }
       </hgroup>
       <Verdict/>
     </header>

@@ -136,6 +136,7 @@ const controls: List<Text> = [
   "Unpick the teacher",
   "Unpick the cat",
   "Thank someone",
+  "Copy link",
   "Let him speak",
   evening_slider,
 ]
@@ -169,7 +170,7 @@ test "tabbing into the bar, which is always in sight, doesn't scroll the man awa
   (width, height) = each((390, 700), (1280, 800))
   tab = open_tab("/")
   tab.resize(width, height)
-  tab.focus("Thank someone")
+  tab.focus("Copy link")
   stage = tab.bounding_box(css(".stage"))
   for key in ["tab", "tab", "right"] { tab.press(key) }
   expect tab.is_focused(evening_slider)

@@ -1,5 +1,6 @@
 // The buttons under the speech that ask the visitor to join in.
 import icons { Icon }
+import ./address
 import ./sampler
 import ./thank_form { ThankForm }
 
@@ -18,6 +19,17 @@ pub view Invitation() {
         <Icon name={icons.heart}/>
         "Thank someone"
       </button>
+      <button class="sewn" on.click={address.copy_link()}>
+        <Icon name={icons.link}/>
+        "Copy link"
+      </button>
+      <p class="copying" aria-live="polite">
+        match address.news {
+          some(:copied) => "Link copied."
+          some(:not_copied) => "Not copied. Use the address bar."
+          else => {}
+        }
+      </p>
     </div>
     if @is_full {
       <p id="full">"He has room for only three of yours. Remove one to add another."</p>

@@ -2,8 +2,8 @@
 import ./bearing
 import ./evening { Evening }
 import ./geometry { Point }
-import ./guests { Guests }
 import ./layout { Panel, lay_out }
+import ./link { Choices }
 import ./names
 import ./speech { Ramble, Topic }
 import ./thread { Length, Place }
@@ -15,15 +15,17 @@ const mm_per_second = 1000.0
 // The end is a case of its own, so that it stays the end when the evening grows longer.
 type Bookmark = at(Length) | end
 
-pub var pattern = Trousers { flare: 2, row_count: 32 }
-pub var ramble: Ramble = 7
-pub var guests = Guests()
+const opening = Choices {}
 
-// Which of his own paragraphs are unpicked. Guests change seats, so each keeps track of that.
-var his_unpicked: List<Topic> = []
+pub var pattern = opening.pattern
+pub var ramble: Ramble = opening.ramble
+pub var guests = opening.guests
+var his_unpicked = opening.his_unpicked
 
 var bookmark: Bookmark = :at(0)
 pub var is_playing = false
+
+pub live choices = Choices { pattern: @pattern, ramble: @ramble, his_unpicked: @his_unpicked, guests: @guests }
 
 pub live unpicked = @his_unpicked + @guests.unpicked()
 pub live draft = speech.draft(@ramble, thanks: @guests.thanks())
@@ -58,6 +60,15 @@ pub fn tonight_in(flare: Flare) -> Evening {
 pub fn point_in_speech(place: Place) -> Point {
   word = @words[place.piece]
   @lines.starts[word.number] + word.lettering.point_at(place.along)
+}
+
+// Opens another speech at his ankle, waiting.
+pub fn start_over(chosen: Choices) {
+  @pattern = chosen.pattern
+  @ramble = chosen.ramble
+  @guests = chosen.guests
+  @his_unpicked = chosen.his_unpicked
+  go_to(0)
 }
 
 pub fn set_flare(flare: Flare) { @pattern.flare = flare }

@@ -9,6 +9,7 @@ var purpose: Purpose? = none
 pub live is_open = @purpose is not none
 
 pub fn open(to: Purpose) { @purpose = to }
+pub fn abandon() { @purpose = none }
 
 // The focus goes back to the button that opened the form, or if that's disabled, to the last guest.
 fn close() {
