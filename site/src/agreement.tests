@@ -178,7 +178,9 @@ fn check_graph(tab: BrowserTab, visit: Visit) {
 fn check_bands(tab: BrowserTab, visit: Visit) {
   (words, costs) = (visit.words(), visit.costs())
   units_per_mm = 282.0 / F64(costs.sum())
-  expect tab.count(css(".band")) == 7 - visit.unpicked.size
+  guests = visit.guests.filter(guest => not guest.is_unpicked).map(guest => guest.name)
+  expect tab.count(css(".band")) == 7 - visit.unpicked.size + guests.size
+  expect tab.texts(css(".band text"))[6 - visit.unpicked.size..] == guests + ["mother"]
   for topic in Topic.all {
     first = words.find_where(word => word.topic == topic) else continue
     end = first + words.count(word => word.topic == topic)
@@ -355,6 +357,23 @@ test "a reload keeps the settings and who is unpicked, and goes back to the star
   tab = check_visit([:widen(5), :knit(27), :ramble(3), :snip(:cat), :drag(each(200, 400))])
   tab.reload()
   check_page(tab, Visit { flare: 5, row_count: 27, ramble: 3, unpicked: [:cat] })
+}
+
+test "they agree as guests are added, unpicked, reworded and removed, and after a reload" {
+  set_time_limit(120s)
+  tab = open_tab("/")
+  var visit = Visit {}
+  for step in [Step.widen(each(2, 10)), :drag(each(380, 400))] { visit.take_step(tab, step) }
+  for step in [
+    Step.thank(:zoe), :thank(:ann_briefly), :thank(:dot), :alter(1, :snip),
+    :alter(1, :reword(:wife)), :alter(0, :remove), :alter(0, :snip), :thank(:ann),
+  ] {
+    visit.take_step(tab, step)
+    check_page(tab, visit)
+  }
+
+  tab.reload()
+  check_page(tab, Visit { ..visit, place: 0 })
 }
 
 type Steps = List<Step> where it.size <= 8

@@ -2,6 +2,7 @@
 // Scene makes their two figures equal, so each drawing is measured against its own figure here, and
 // gets a share of that bound. Moments are whole millimetres, so all of them can be tried.
 import ./knitting { Row }
+import ./lettering { Lettering, hand }
 import ./measuring { length_of }
 import ./speech { Topic, draft, spoken }
 import ./trousers { Trousers, drainpipes, fewest_rows, flares, most_rows }
@@ -74,6 +75,15 @@ test "the stitches measure what's laid, at every millimetre of every speech" {
       laid_before += word.lettering.length()
       measured_before += measured[word.number][word.lettering.length()]
     }
+  }
+}
+
+// A guest's paragraph may repeat one letter, so that the rounding never averages out.
+test "each letter of his hand measures what it costs, to within 4%" {
+  count = each(1..=20)
+  for letter in hand.chars {
+    word = Lettering("{letter}".repeat(count))
+    expect (length_of(word.path()) / F64(word.length()) - 1.0).abs() < 0.04
   }
 }
 

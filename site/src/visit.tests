@@ -18,7 +18,26 @@ const paragraph_costs = drafts.map(words => {
 pub type Notch = Int where 0 <= it <= 400
 pub type Unpickable = Topic where it is :committee | :agent | :rivals | :teacher | :cat
 
-pub type Step = widen(Flare) | knit(RowCount) | ramble(Ramble) | snip(Unpickable) | drag(Notch)
+pub type Step =
+  | widen(Flare)
+  | knit(RowCount)
+  | ramble(Ramble)
+  | snip(Unpickable)
+  | drag(Notch)
+  | thank(Sample)
+  | alter(Seat, Alteration)
+
+pub type Seat = Int where 0 <= it < 3
+pub type Alteration = reword(Sample) | remove | snip
+pub type Sample = ann | ann_briefly | wife | zoe | dot
+
+table written(sample: Sample) -> Wording {
+  :ann => wording.ann
+  :ann_briefly => wording.ann_briefly
+  :wife => Wording("Wife", wording.nearly_12_m)
+  :zoe => Wording("Zoë", "Zoë O'Neill-Díaz, for 25 years!")
+  :dot => Wording("Dot", ".")
+}
 
 // One of the visitor's paragraphs.
 pub data Thanks { name: Text, words: List<Text>, cost: Int, is_unpicked: Bool = false }
@@ -46,11 +65,15 @@ pub fn stitch_in(tab: BrowserTab, name: Str, text: Str) {
 }
 
 // Pasting is much quicker than typing.
-pub fn thank(tab: BrowserTab, wording: Wording) {
-  tab.click("Thank someone")
+fn paste_in(tab: BrowserTab, wording: Wording) {
   tab.paste("Who", wording.name)
   tab.paste("What he says", wording.text)
   tab.click("Stitch it in")
+}
+
+pub fn thank(tab: BrowserTab, wording: Wording) {
+  tab.click("Thank someone")
+  paste_in(tab, wording)
 }
 
 pub fn open_thanking(wordings: [Wording]) -> BrowserTab {
@@ -86,6 +109,37 @@ pub fn Visit.take_step(edit self, tab: BrowserTab, step: Step) {
       tab.type(evening_slider, "{notch}")
       if notch == @notch() { return }
       @place = if notch == 400 { none } else { notch * @length() / 400 }
+    }
+    :thank(_) if @guests.size == 3 => { expect tab.is_disabled("Thank someone") }
+    :thank(sample) => {
+      thank(tab, written(sample))
+      if @has_guest(written(sample).name) { return tab.click("Cancel") }
+      @guests.push(Thanks(written(sample)))
+    }
+    :alter(seat, how) => if not @guests.is_empty() { @alter(tab, seat % @guests.size, how) }
+  }
+}
+
+fn Visit.has_guest(self, name: Str) -> Bool { @guests.any(guest => guest.name == name) }
+
+fn Visit.alter(edit self, tab: BrowserTab, seat: Int, how: Alteration) {
+  Thanks { name, is_unpicked, .. } = @guests[seat]
+  match how {
+    :reword(sample) => {
+      afresh = written(sample)
+      tab.click("Reword {name}")
+      for field in ["Who", "What he says"] { tab.type(field, "") }
+      paste_in(tab, afresh)
+      if afresh.name != name and @has_guest(afresh.name) { return tab.click("Cancel") }
+      @guests[seat] = Thanks { ..Thanks(afresh), is_unpicked }
+    }
+    :remove => {
+      tab.click("Remove {name}")
+      _ = @guests.remove(seat)
+    }
+    :snip => {
+      tab.click(if is_unpicked { "Restore {name}" } else { "Unpick {name}" })
+      @guests[seat].is_unpicked = not is_unpicked
     }
   }
 }
