@@ -27,6 +27,7 @@ hgroup p:has(+ [role="alert"]) { visibility: hidden; }
 hgroup [role="alert"] {
   place-self: center start;
   padding-inline: 0.8rem;
+  line-height: 1.5;
   background: var(--wool);
   outline: 1px dashed var(--tape);
   outline-offset: -3px;
