@@ -8,6 +8,17 @@ pub data Guest { wording: Wording, is_unpicked: Bool = false }
 
 // A guest's seat is their position in the list.
 pub type Guests { pub readonly list: List<Guest> }
+  // However they came, typed or linked, the form would take each of them.
+  claim @list.size <= 3
+  claim every guest in @list { guest.wording.is_within_limits() }
+  claim every guest in @list {
+    every topic in his_topics { not topic.name.equals_no_case_ascii(guest.wording.name) }
+  }
+  claim every later in 0..@list.size {
+    every earlier in 0..later {
+      not @list[earlier].wording.name.equals_no_case_ascii(@list[later].wording.name)
+    }
+  }
 
 pub fn Guests.new() -> Guests { Guests { list: [] } }
 
@@ -31,6 +42,7 @@ fn names_taken_beside(others: [Guest]) -> List<Text> {
 
 pub fn Guests.add(edit self, wording: Wording) {
   require not @is_full()
+  claim if fails { identical(self, old self) } else { @list == old @list + [Guest { wording }] }
 
   if wording.refusal(names_taken_beside(@list)) is some(refusal) { fail refusal }
   @list.push(Guest { wording })
@@ -38,6 +50,11 @@ pub fn Guests.add(edit self, wording: Wording) {
 
 pub fn Guests.reword(edit self, seat: Size, wording: Wording) {
   require seat < @list.size
+  claim if fails {
+    identical(self, old self)
+  } else {
+    @list == (old @list).with_item_at(seat, Guest { ..(old @list)[seat], wording })
+  }
 
   others = @list[..seat] + @list[seat + 1..]
   if wording.refusal(names_taken_beside(others)) is some(refusal) { fail refusal }
@@ -46,6 +63,7 @@ pub fn Guests.reword(edit self, seat: Size, wording: Wording) {
 
 pub fn Guests.remove(edit self, seat: Size) {
   require seat < @list.size
+  claim @list == (old @list)[..seat] + (old @list)[seat + 1..]
 
   _ = @list.remove(seat)
 }

@@ -30,7 +30,11 @@ pub view LooseThread() {
     }
     if @hem_end is some(start) {
       bends = match @needle_tip {
-        some(tip) => slack(start, tip + needle_eye, belly: if @is_passing_low_names { 0.0 } else { usual_belly })
+        some(tip) => slack(
+          start,
+          tip + needle_eye,
+          belly: if @is_passing_low_names { 0.0 } else { usual_belly },
+        )
         // Once the speech is over, the thread is snipped, and no more dangles than he has left.
         none => cut_to(slack(start, start + point(9.0, 34.0)), to_units(sampler.scene.worn))
       }

@@ -55,6 +55,11 @@ pub data Wish { end: Int, reach: Int }
 
 // Where each name ends.
 pub fn spread(wishes: [Wish], apart: Size) -> List<Int> {
+  // However narrow their bands, the names keep their order and their distance.
+  claim result.size == wishes.size
+  claim every i in 1..result.size { result[i] - result[i - 1] >= apart }
+  claim every end in result { end <= last_end }
+
   var ends = List<Int>()
   for i, wish in wishes {
     var end = max(wish.end, wish.reach)

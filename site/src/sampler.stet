@@ -25,7 +25,12 @@ var his_unpicked = opening.his_unpicked
 var bookmark: Bookmark = :at(0)
 pub var is_playing = false
 
-pub live choices = Choices { pattern: @pattern, ramble: @ramble, his_unpicked: @his_unpicked, guests: @guests }
+pub live choices = Choices {
+  pattern: @pattern,
+  ramble: @ramble,
+  his_unpicked: @his_unpicked,
+  guests: @guests,
+}
 
 pub live unpicked = @his_unpicked + @guests.unpicked()
 pub live draft = speech.draft(@ramble, thanks: @guests.thanks())

@@ -62,6 +62,11 @@ pub fn Word.bare(self) -> Text {
 
 // The words of one paragraph. `thanks` has what he says to each guest, and an empty seat has none.
 fn paragraph(topic: Topic, ramble: Ramble, thanks: [Text]) -> List<Text> {
+  // However much he rambles, a guest gets just what was written for them.
+  claim every seat, guest in [Topic.first_guest, :second_guest, :third_guest] {
+    if topic == guest and seat < thanks.size { result == words_of(thanks[seat]) }
+  }
+
   if topic.seat is some(seat) { return words_of(thanks.get(seat) else return []) }
   sentences
     .filter(((about, least_ramble, _)) => about == topic and least_ramble <= ramble)
@@ -80,14 +85,55 @@ pub fn draft(ramble: Ramble, thanks: [Text] = []) -> List<Word> {
   // A word's place on the cloth is looked up by its number.
   claim every i in 0..result.size { result[i].number == i }
 
+  // Each paragraph has just its own words, in their order.
+  claim every topic: Topic { said_of(result, topic) == paragraph(topic, ramble, thanks) }
+
+  // No paragraph comes out of turn, so nobody is thanked after his mother.
+  claim every later in 0..result.size {
+    every earlier in 0..later { Int(result[earlier].topic) <= Int(result[later].topic) }
+  }
+
+  claim if result.any(word => word.topic == :mother) { result.last()?.topic == :mother }
+
   var words = List<Word>()
-  for topic in Topic.all {
-    for text in paragraph(topic, ramble, thanks) {
-      words.push(Word { number: words.size, topic, text, lettering: Lettering(text) })
+  for at, topic in Topic.all {
+    invariant every word in words { Int(word.topic) < at }
+    invariant every other: Topic {
+      said_of(words, other) == if Int(other) < at { paragraph(other, ramble, thanks) } else { [] }
     }
+
+    add_paragraph(edit words, topic, paragraph(topic, ramble, thanks))
   }
 
   words
+}
+
+spec fn said_of(words: [Word], topic: Topic) -> [Text] {
+  words.filter(word => word.topic == topic).map(word => word.text)
+}
+
+fn add_paragraph(edit words: List<Word>, topic: Topic, texts: [Text]) {
+  claim words.size == old words.size + texts.size
+  claim every i in 0..words.size {
+    if i < old words.size {
+      identical(words[i], (old words)[i])
+    } else {
+      words[i].number == i and words[i].topic == topic
+    }
+  }
+
+  claim every other: Topic {
+    said_of(words, other) == said_of(old words, other) + if other == topic { texts } else { [] }
+  }
+
+  for at, text in texts {
+    invariant every other: Topic {
+      said_of(words, other)
+        == said_of(old words, other) + if other == topic { texts[..at] } else { [] }
+    }
+
+    words.push(Word { number: words.size, topic, text, lettering: Lettering(text) })
+  }
 }
 
 // The words that he'll say, if the thread lasts.

@@ -32,11 +32,11 @@ pub type Alteration = reword(Sample) | remove | snip
 pub type Sample = ann | ann_briefly | wife | zoe | dot
 
 table written(sample: Sample) -> Wording {
-  :ann => wording.ann
+  :ann         => wording.ann
   :ann_briefly => wording.ann_briefly
-  :wife => Wording("Wife", wording.nearly_12_m)
-  :zoe => Wording("Zoë", "Zoë O'Neill-Díaz, for 25 years!")
-  :dot => Wording("Dot", ".")
+  :wife        => Wording("Wife", wording.nearly_12_m)
+  :zoe         => Wording("Zoë", "Zoë O'Neill-Díaz, for 25 years!")
+  :dot         => Wording("Dot", ".")
 }
 
 // One of the visitor's paragraphs.

@@ -41,8 +41,41 @@ pub type Refusal =
   | long_word(Text)
   | too_costly(over_by: Int)
 
+spec fn has_short_words(text: Str) -> Bool {
+  every word in text.words().list() { word.char_count() <= 20 }
+}
+
+pub spec fn Wording.is_within_limits(self) -> Bool {
+  @name != ""
+    and @text != ""
+    and can_stitch(@name)
+    and can_stitch(@text)
+    and @name.char_count() <= 12
+    and has_short_words(@text)
+    and cost(@text) <= 12_000
+}
+
 // Why he can't be given this, beside paragraphs that have the names in `taken`.
 pub fn Wording.refusal(self, taken: [Text]) -> Refusal? {
+  spec is_taken = any other in taken { other.equals_no_case_ascii(@name) }
+  claim (result is none) == (@is_within_limits() and not is_taken)
+
+  // It gives the first reason that applies.
+  spec is_filled = @name != "" and @text != ""
+  spec is_stitchable = is_filled and can_stitch(@name) and can_stitch(@text)
+  spec is_well_named = is_stitchable and @name.char_count() <= 12 and not is_taken
+  claim match result {
+    some(:empty(:who)) => @name == ""
+    some(:empty(:says)) => @name != "" and @text == ""
+    some(:unstitchable(:who, _)) => is_filled and not can_stitch(@name)
+    some(:unstitchable(:says, _)) => is_filled and can_stitch(@name) and not can_stitch(@text)
+    some(:long_name) => is_stitchable and @name.char_count() > 12
+    some(:name_taken) => is_stitchable and @name.char_count() <= 12 and is_taken
+    some(:long_word(_)) => is_well_named and not has_short_words(@text)
+    some(:too_costly(_)) => is_well_named and has_short_words(@text) and cost(@text) > 12_000
+    none => true
+  }
+
   if @name.is_empty() { return :empty(:who) }
   if @text.is_empty() { return :empty(:says) }
   if not can_stitch(@name) { return :unstitchable(:who, first_stranger(@name)) }
