@@ -90,9 +90,28 @@ pub fn unpick_or_restore(topic: Topic) {
   }
 }
 
-pub fn add_guest(wording: Wording) { @guests.add(wording) }
-pub fn reword_guest(seat: Size, wording: Wording) { @guests.reword(seat, wording) }
-pub fn remove_guest(seat: Size) { @guests.remove(seat) }
+pub fn add_guest(wording: Wording) {
+  used = @said
+  @guests.add(wording)
+  keep_using(used)
+}
+
+pub fn reword_guest(seat: Size, wording: Wording) {
+  used = @said
+  @guests.reword(seat, wording)
+  keep_using(used)
+}
+
+pub fn remove_guest(seat: Size) {
+  used = @said
+  @guests.remove(seat)
+  keep_using(used)
+}
+
+// The bookmark may lie past the end of a speech that has shrunk, and he mustn't jump back to it.
+fn keep_using(used: Length) {
+  if @bookmark is :at(_) { @bookmark = :at(min(used, @tonight.length())) }
+}
 
 // Taking hold of the evening stops it from playing by itself.
 pub fn go_to(length: Length) {

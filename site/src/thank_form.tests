@@ -176,3 +176,13 @@ test "the form opens in sight, covers no words, and stays in sight when it refus
     expect not tab.overflows_horizontally(css("html"))
   }
 }
+
+test "thread that a removal gave back isn't used again when someone is added" {
+  tab = open_thanking([ann])
+  tab.type("Width of the legs", "10")
+  tab.type(evening_slider, "390")
+  tab.click("Remove Ann")
+  expect tab.texts(css(".account b")) == ["46.2 m", "46.2 m"]
+  thank(tab, tom)
+  expect tab.texts(css(".account b")) == ["46.2 m", "46.2 m"]
+}

@@ -114,10 +114,17 @@ pub fn Visit.take_step(edit self, tab: BrowserTab, step: Step) {
     :thank(sample) => {
       thank(tab, written(sample))
       if @has_guest(written(sample).name) { return tab.click("Cancel") }
-      @guests.push(Thanks(written(sample)))
+      @set_guests(@guests + [Thanks(written(sample))])
     }
     :alter(seat, how) => if not @guests.is_empty() { @alter(tab, seat % @guests.size, how) }
   }
+}
+
+// The thread used so far stays the same, unless the speech is now shorter or he was at its end.
+fn Visit.set_guests(edit self, take guests: List<Thanks>) {
+  used = @said()
+  @guests = guests
+  if @place is not none { @place = min(used, @length()) }
 }
 
 fn Visit.has_guest(self, name: Str) -> Bool { @guests.any(guest => guest.name == name) }
@@ -131,11 +138,12 @@ fn Visit.alter(edit self, tab: BrowserTab, seat: Int, how: Alteration) {
       for field in ["Who", "What he says"] { tab.type(field, "") }
       paste_in(tab, afresh)
       if afresh.name != name and @has_guest(afresh.name) { return tab.click("Cancel") }
-      @guests[seat] = Thanks { ..Thanks(afresh), is_unpicked }
+      reworded = Thanks { ..Thanks(afresh), is_unpicked }
+      @set_guests(@guests[..seat] + [reworded] + @guests[seat + 1..])
     }
     :remove => {
       tab.click("Remove {name}")
-      _ = @guests.remove(seat)
+      @set_guests(@guests[..seat] + @guests[seat + 1..])
     }
     :snip => {
       tab.click(if is_unpicked { "Restore {name}" } else { "Unpick {name}" })
