@@ -25,6 +25,11 @@
 /* This keeps a focused control clear of the labels that stick to the window's edges. */
 .panels :is(button, input, textarea, form) { scroll-margin-block: 7.5rem 6.5rem; }
 
+/* In a short window the verdict doesn't stick, and a tall field needs the room. */
+@media (height <= 600px) {
+  .panels textarea { scroll-margin-top: 2rem; }
+}
+
 body { min-height: 100dvh; background: #22304a; }
 main { color: var(--ink); }
 

@@ -1,9 +1,10 @@
 import test_tabs { BrowserTab, css, open_tab, wait }
+import ./guests { seated }
 import ./link { forged }
 import ./measuring { evening_slider, heard, thread_in_trousers }
 import ./scale { loops_match }
 import ./visit { open_after, open_thanking, thank }
-import ./wording { ann, gran, tom }
+import ./wording { Wording, ann, gran, tom }
 
 with test_tabs
 
@@ -131,6 +132,13 @@ test "a change of address leaves the scroll and the focus where they were" {
     tab.press("enter")
     expect tab.is_focused(next) and tab.bounding_box(css(".stage")) == stage
   }
+}
+
+test "a link with the most words that a speech can have opens" {
+  set_time_limit(120s)
+  crowd = seated(["A", "B", "C"].map(name => Wording(name, ". ".repeat(3000))))
+  tab = open_tab("/" + link.ending_for(Choices { guests: crowd }))
+  expect tab.has_text(css(".notes"), "These 9091 words need 82.2 m")
 }
 
 type LockedClipboard {}

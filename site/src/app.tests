@@ -1,5 +1,7 @@
 import test_tabs { BrowserTab, css, open_tab, role, wait }
 import ./measuring { evening_slider, is_within_bound, thread_in_trousers, thread_in_words }
+import ./visit { open_thanking }
+import ./wording { ann }
 
 with test_tabs
 
@@ -175,4 +177,20 @@ test "tabbing into the bar, which is always in sight, doesn't scroll the man awa
   for key in ["tab", "tab", "right"] { tab.press(key) }
   expect tab.is_focused(evening_slider)
   expect tab.bounding_box(css(".stage")).y == stage.y
+}
+
+test "Tab goes through a guest's buttons and the form, and keeps each in sight" {
+  set_time_limit(120s)
+  (width, height) = each((320, 700), (320, 256), (1280, 800))
+  tab = open_thanking([ann])
+  tab.resize(width, height)
+  tab.focus("Unpick the cat")
+  for (key, control) in [
+    ("tab", "Unpick Ann"), ("tab", "Reword Ann"), ("tab", "Remove Ann"), ("tab", "Thank someone"),
+    ("enter", "Who"), ("tab", "What he says"), ("tab", "Stitch it in"), ("tab", "Cancel"),
+    ("enter", "Thank someone"),
+  ] {
+    tab.press(key)
+    check_focus(tab, control, height)
+  }
 }

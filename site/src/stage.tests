@@ -2,6 +2,8 @@
 // these tests measure them on the screen.
 import test_tabs { BoundingBox, BrowserTab, css, open_tab }
 import ./measuring { evening_slider, open_mid_speech, points }
+import ./visit { thank }
+import ./wording { ann, gran, tom }
 
 with test_tabs
 
@@ -31,8 +33,11 @@ fn pixels_per_unit(tab: BrowserTab, path: Str) -> F64 {
 }
 
 test "the speech is drawn to the trousers' scale, in every layout and at any length" {
+  set_time_limit(120s)
   tab = open_mid_speech()
-  tab.type("How much he rambles", each("0", "7", "10"))
+  (ramble, guest_count) = each(("0", 0), ("7", 0), ("10", 0), ("10", 3))
+  tab.type("How much he rambles", ramble)
+  for guest in [ann, tom, gran][..guest_count] { thank(tab, guest) }
   for width in [320, 390, 600, 899, 900, 1099, 1280, 1920] {
     tab.resize(width, 800)
     stitches = pixels_per_unit(tab, ".word:first-child .strand")

@@ -81,7 +81,13 @@ view Form(first: Wording) {
     </label>
     <label>
       {Field.says.label}
-      <textarea id="says" aria-invalid={@refusal?.field() == :says} value={edit @text}></textarea>
+      // A browser only scrolls to the caret, which may leave it behind the bar.
+      <textarea
+        id="says"
+        on.focus={Window.scroll_into_view("says")}
+        aria-invalid={@refusal?.field() == :says}
+        value={edit @text}
+      ></textarea>
     </label>
     <p class="cost" aria-live="polite">
       if not @typed.text.is_empty() and can_stitch(@typed.text) {
