@@ -26,6 +26,7 @@ hgroup p:has(+ [role="alert"]) { visibility: hidden; }
 
 hgroup [role="alert"] {
   place-self: center start;
+  margin-block: -0.125rem;
   padding-inline: 0.8rem;
   line-height: 1.5;
   background: var(--wool);
