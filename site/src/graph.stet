@@ -97,7 +97,7 @@ fn wish_for(band: Band) -> Wish {
 }
 
 view Paragraphs() {
-  bands = plot.bands(sampler.words)
+  bands = plot.bands(sampler.words, sampler.order)
   ends = names.spread(bands.map(band => wish_for(band)), names.spacing(sampler.panel))
 
   <g>

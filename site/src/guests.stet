@@ -1,12 +1,22 @@
 // The people whom the visitor has him thank.
-import ./speech { Topic, his_topics }
+import ./speech { Order, Topic, guest_topics, his_topics }
 import ./wording { Wording }
 
 const seats = 3
 
-pub data Guest { wording: Wording, is_unpicked: Bool = false }
+// `follows` is the last of his own paragraphs that comes before theirs.
+pub data Guest { wording: Wording, is_unpicked: Bool = false, follows: Topic = :cat }
 
-// A guest's seat is their position in the list.
+pub table Direction | step: Int | label: Str {
+  earlier           | -1        | "Earlier"
+  later             | 1         | "Later"
+}
+
+pub fn Direction.opposite(self) -> Direction {
+  if self == :earlier { :later } else { :earlier }
+}
+
+// A guest's seat is their position in the list, which is in the order that he thanks them.
 pub type Guests { pub readonly list: List<Guest> }
   // However they came, typed or linked, the form would take each of them.
   claim @list.size <= 3
@@ -34,6 +44,16 @@ pub fn Guests.name_of(self, topic: Topic) -> Text {
 
 pub fn Guests.unpicked(self) -> List<Topic> {
   Topic.all.filter(topic => topic.seat is some(seat) and @list.get(seat)?.is_unpicked == true)
+}
+
+pub fn Guests.order(self) -> Order {
+  var topics = his_topics
+  for seat, topic in guest_topics {
+    follows = @list.get(seat)?.follows else :cat
+    topics.insert(Int(follows) + 1 + seat, topic)
+  }
+
+  Order { topics }
 }
 
 fn names_taken_beside(others: [Guest]) -> List<Text> {
@@ -72,4 +92,30 @@ pub fn Guests.unpick_or_restore(edit self, seat: Size) {
   require seat < @list.size
 
   @list[seat].is_unpicked = not @list[seat].is_unpicked
+}
+
+// Whether the next paragraph in that direction is another guest's.
+fn Guests.is_next_to_guest(self, seat: Size, direction: Direction) -> Bool {
+  @list.get(seat + direction.step)?.follows == @list[seat].follows
+}
+
+// Nobody goes before the greeting, or after his mother.
+pub fn Guests.can_move(self, seat: Size, direction: Direction) -> Bool {
+  require seat < @list.size
+
+  furthest: Topic = if direction == :earlier { :greeting } else { :cat }
+  @is_next_to_guest(seat, direction) or @list[seat].follows != furthest
+}
+
+// Swaps a guest's paragraph with its neighbour, and returns the seat that they now have.
+pub fn Guests.move(edit self, seat: Size, direction: Direction) -> Size {
+  require seat < @list.size and @can_move(seat, direction)
+
+  if @is_next_to_guest(seat, direction) {
+    @list.swap(seat, seat + direction.step)
+    return seat + direction.step
+  }
+
+  @list[seat].follows = his_topics[Int(@list[seat].follows) + direction.step]
+  seat
 }

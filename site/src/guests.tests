@@ -1,3 +1,4 @@
+import ./speech { Word, draft, spoken }
 import ./wording { Refusal, ann, ann_briefly, gran, tom }
 
 pub fn seated(wordings: [Wording]) -> Guests {
@@ -41,4 +42,72 @@ test "when a guest is removed, the same people are unpicked" {
   guests.remove(0)
   guests.add(tom)
   expect guests.unpicked().is_empty() and guests.thanks() == [gran.text, tom.text]
+}
+
+// Moves a guest as far as they can go, up to that many places.
+pub fn moved(take guests: Guests, seat: Size, direction: Direction, places: Int) -> Guests {
+  var at = seat
+  for _ in 0..places {
+    if guests.can_move(at, direction) { at = guests.move(at, direction) }
+  }
+
+  guests
+}
+
+// All 56 ways for three guests to sit among his paragraphs without passing each other.
+pub fn every_placing(three: Guests) -> List<Guests> {
+  var found = List<Guests>()
+  for first in 0..=5 {
+    for second in 0..=first {
+      two_placed = moved(moved(three, 0, :earlier, first), 1, :earlier, second)
+      for third in 0..=second { found.push(moved(two_placed, 2, :earlier, third)) }
+    }
+  }
+
+  found
+}
+
+fn names_in_order(guests: Guests) -> List<Text> {
+  guests.order().topics
+    .filter(topic => (topic.seat else -1) < guests.list.size)
+    .map(topic => guests.name_of(topic))
+}
+
+// Each word that he says, with whom it's for and what it takes, in no order of the speech's.
+fn stock_of(guests: Guests) -> List<(Text, Text, Int)> {
+  words = spoken(draft(0, thanks: guests.thanks(), order: guests.order()), guests.unpicked())
+  words.map(word => (guests.name_of(word.topic), word.text, Int(word.lettering.length()))).sorted()
+}
+
+test "from any place, a move swaps two neighbours and nothing else, but never the first or last" {
+  set_time_limit(120s)
+  (seat, direction) = (each(0..3), each(Direction.all))
+  var three = seated([ann, tom, gran])
+  three.unpick_or_restore(1)
+  stock = stock_of(three)
+  for placing in every_placing(three) {
+    var names = names_in_order(placing), guests = copy placing
+    name = placing.list[seat].wording.name
+    from = names.find(name) else panic("they're missing")
+    to = if direction == :earlier { from - 1 } else { from + 1 }
+    expect guests.can_move(seat, direction) == (names[to] != "greeting" and names[to] != "mother")
+    if not guests.can_move(seat, direction) { continue }
+
+    new_seat = guests.move(seat, direction)
+    names.swap(from, to)
+    expect names_in_order(guests) == names and guests.list[new_seat].wording.name == name
+    expect stock_of(guests) == stock
+  }
+}
+
+test "places last through rewording, unpicking and removing, and a newcomer is next to last" {
+  var guests = moved(moved(seated([ann_briefly, tom, gran]), 2, :earlier, 7), 1, :earlier, 2)
+  guests.reword(1, ann)
+  guests.unpick_or_restore(1)
+  expect names_in_order(guests).join(" ")
+    == "greeting Gran committee agent rivals Ann teacher cat Tom mother"
+  guests.remove(0)
+  guests.add(gran)
+  expect names_in_order(guests).join(" ")
+    == "greeting committee agent rivals Ann teacher cat Tom Gran mother"
 }

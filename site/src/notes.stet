@@ -32,7 +32,8 @@ view PaceNote() {
 
 view FlaresNote() {
   extra = sampler.tonight_in(flares).supply() - sampler.tonight_in(drainpipes).supply()
-  longest = plot.bands(sampler.words).map(band => band.to - band.from).max() else return
+  longest =
+    plot.bands(sampler.words, sampler.order).map(band => band.to - band.from).max() else return
 
   <section>
     <h2>"What flares buy"</h2>

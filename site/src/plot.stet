@@ -4,7 +4,7 @@ import ./bearing { hem_height }
 import ./evening { Evening, hem_after }
 import ./geometry { Point, point, segment, to_units }
 import ./layout { ankles }
-import ./speech { Topic, Word }
+import ./speech { Order, Topic, Word }
 import ./thread { Length }
 
 pub const left = 44.0
@@ -39,18 +39,18 @@ pub fn curve(evening: Evening, said: Length) -> Text {
 // The stretch of thread that one paragraph takes.
 pub data Band { key topic: Topic, from: Length, to: Length }
 
-pub fn bands(words: [Word]) -> List<Band> {
+pub fn bands(words: [Word], order: Order) -> List<Band> {
   // Each paragraph that takes thread has a band of just its length, and they lie end to end.
-  claim result.map(band => band.topic) == Topic.all.filter(topic => thread_for(words, topic) > 0)
+  claim result.map(band => band.topic) == order.topics.filter(topic => thread_for(words, topic) > 0)
   claim every band in result { band.to - band.from == thread_for(words, band.topic) }
   claim every i in 0..result.size {
     result[i].from == if i == 0 { 0 } else { result[i - 1].to }
   }
 
   var found = List<Band>(), from = 0
-  for at, topic in Topic.all {
+  for at, topic in order.topics {
     invariant found.map(band => band.topic)
-      == Topic.all[..at].filter(done => thread_for(words, done) > 0)
+      == order.topics[..at].filter(done => thread_for(words, done) > 0)
 
     length = words.filter(word => word.topic == topic).sum(word => word.lettering.length())
     if length > 0 { found.push(Band { topic, from, to: from + length }) }

@@ -33,7 +33,8 @@ pub live choices = Choices {
 }
 
 pub live unpicked = @his_unpicked + @guests.unpicked()
-pub live draft = speech.draft(@ramble, thanks: @guests.thanks())
+pub live order = @guests.order()
+pub live draft = speech.draft(@ramble, thanks: @guests.thanks(), order: @order)
 pub live words = speech.spoken(@draft, @unpicked)
 pub live topics = Topic.all.filter(topic => @words.any(word => word.topic == topic))
 

@@ -5,7 +5,7 @@ pub const most_ramble = 10
 
 pub type Ramble = Int where 0 <= it <= most_ramble
 
-// The paragraphs, in order. Three are kept for the visitor's guests, each of whom has a seat.
+// The paragraphs, in their usual order. Three are kept as seats for the visitor's guests.
 pub table Topic | can_unpick: Bool | seat: Size? {
   greeting      | false            | none
   committee     | true             | none
@@ -20,6 +20,10 @@ pub table Topic | can_unpick: Bool | seat: Size? {
 }
 
 pub const his_topics = Topic.all.filter(topic => topic.seat is none)
+pub const guest_topics = [Topic.first_guest, :second_guest, :third_guest]
+
+// The order in which he takes the paragraphs. An empty seat has a turn too, but no words.
+pub data Order { topics: List<Topic> = Topic.all }
 
 // Each sentence comes with the least that he has to ramble to say it.
 const sentences: List<(Topic, Ramble, Text)> = [
@@ -81,7 +85,7 @@ pub fn has_aside(topic: Topic, ramble: Ramble) -> Bool {
 }
 
 // Every word that's drafted on the cloth, whether or not it's been unpicked since.
-pub fn draft(ramble: Ramble, thanks: [Text] = []) -> List<Word> {
+pub fn draft(ramble: Ramble, thanks: [Text] = [], order: Order = Order {}) -> List<Word> {
   // A word's place on the cloth is looked up by its number.
   claim every i in 0..result.size { result[i].number == i }
 
@@ -96,7 +100,7 @@ pub fn draft(ramble: Ramble, thanks: [Text] = []) -> List<Word> {
   claim if result.any(word => word.topic == :mother) { result.last()?.topic == :mother }
 
   var words = List<Word>()
-  for at, topic in Topic.all {
+  for at, topic in order.topics {
     invariant every word in words { Int(word.topic) < at }
     invariant every other: Topic {
       said_of(words, other) == if Int(other) < at { paragraph(other, ramble, thanks) } else { [] }
