@@ -52,6 +52,16 @@ test "a copied link opens the same speech at his ankle, and so does a reload" {
   expect loops_match(thread_in_trousers(tab), 1062)
 }
 
+test "a link that was sent before guests could move opens as it did" {
+  sent =
+    "/#v=1&legs=2&rows=32&ramble=7&who=Ann&says=I+thank+Ann%2C+who+drove+me+here.&check=d719905a"
+  tab = open_tab(sent)
+  expect not tab.is_visible(notice)
+  expect tab.texts(css(".band text"))[5..] == ["cat", "Ann", "mother"]
+  expect tab.texts(css(".verdict strong")) == ["The thread gives out at “drove”, 9.4 m short."]
+  expect press_copy(tab) == sent
+}
+
 test "a link that's damaged or would be refused opens the usual speech, with a notice" {
   sent = press_copy(write_speech())
   usual = heard(open_tab("/"))

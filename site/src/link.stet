@@ -26,9 +26,12 @@ pub fn ending_for(choices: Choices) -> Text {
 fn param(name: Str, value: Str) -> Param { Param { name, value } }
 
 fn describe(choices: Choices) -> List<Param> {
+  // Only version 2 says where the guests are, and a speech that doesn't need it keeps its old link.
+  has_places = choices.guests.list.any(guest => guest.follows != :cat)
+
   // The first name is one letter long, so that a link is known for ours wherever it's been cut.
   var params: List<Param> = [
-    param("v", "1"),
+    param("v", if has_places { "2" } else { "1" }),
     param("legs", "{choices.pattern.flare}"),
     param("rows", "{choices.pattern.row_count}"),
     param("ramble", "{choices.ramble}"),
@@ -39,6 +42,7 @@ fn describe(choices: Choices) -> List<Param> {
 
   for guest in choices.guests.list {
     params += [param("who", guest.wording.name), param("says", guest.wording.text)]
+    if has_places { params.push(param("after", guest.follows.name)) }
     if guest.is_unpicked { params.push(param("unpicked", guest.wording.name)) }
   }
 
@@ -65,7 +69,9 @@ fn own_params(address: Str) -> List<Param> {
   fragment = address.cut('#').1 else return []
 
   // Whoever adds a parameter to the end may begin with a ?, and the page's own are all escaped.
-  url.parse_query(fragment.replace("?", "&")).filter(it => own_names.has(it.name))
+  params = url.parse_query(fragment.replace("?", "&"))
+  has_places = params.has(param("v", "2"))
+  params.filter(it => own_names.has(it.name) or (has_places and it.name == "after"))
 }
 
 fn values(params: [Param], name: Str) -> List<Text> {
@@ -82,6 +88,12 @@ fn choose(params: [Param]) -> Choices? {
     if guests.is_full() { return none }
     guests.add(Wording(name, try thanks.get(seat))) catch _ { return none }
     if unpicked.has(name) { guests.unpick_or_restore(seat) }
+    place = values(params, "after").get(seat) else continue
+    var at = seat
+    while guests.list[at].follows.name != place {
+      if not guests.can_move(at, :earlier) { return none }
+      at = guests.move(at, :earlier)
+    }
   }
 
   Choices {

@@ -1,6 +1,6 @@
-import ./guests { seated }
+import ./guests { every_placing, moved, seated }
 import ./lettering { hand }
-import ./wording { nearly_12_m }
+import ./wording { ann, gran, nearly_12_m, tom }
 
 const sample = Choices {
   pattern: Trousers { flare: 4, row_count: 35 },
@@ -26,11 +26,12 @@ test "other parameters are ignored, wherever they are" {
 }
 
 test "a link that's cut anywhere, or has any character lost or changed, is refused" {
-  for at in 1..sample_link.size {
-    expect at == 1 or choices_in(sample_link[..at]) is none
+  whole = each(sample_link, placed_link)
+  for at in 1..whole.size {
+    expect at == 1 or choices_in(whole[..at]) is none
     for wrong in ["", "x", "9", "&", "%", "🙂"] {
-      damaged = sample_link[..at] + wrong + sample_link[at + 1..]
-      expect damaged == sample_link or choices_in(damaged) is none
+      damaged = whole[..at] + wrong + whole[at + 1..]
+      expect damaged == whole or choices_in(damaged) is none
     }
   }
 }
@@ -70,6 +71,39 @@ test "even with the right checksum, a link is refused for whatever the page woul
   for more in additions {
     expect choices_in(forged(sample_link, "&check", "&{more}&check")) is none
   }
+}
+
+const placed_link = "#v=2&legs=2&rows=32&ramble=7"
+  + "&who=Al&says=Hi.&after=agent&who=Bo&says=Ho.&after=cat&check=0114b18c"
+
+test "a link says where each guest is, once one of them is ahead of the cat" {
+  guests = moved(seated([Wording("Al", "Hi."), Wording("Bo", "Ho.")]), 0, :earlier, 3)
+  expect ending_for(Choices { guests }) == placed_link
+  expect choices_in(placed_link) == Choices { guests }
+}
+
+test "every placing of three guests is read back from its link" {
+  var three = seated([ann, tom, gran])
+  three.unpick_or_restore(each(0..3))
+  for guests in every_placing(three) {
+    expect choices_in(ending_for(Choices { guests })) == Choices { guests }
+  }
+}
+
+test "a link is refused if a place is missing, spare, out of turn or no place for a guest" {
+  expect choices_in(forged(placed_link, "after=cat", "after=agent")) is not none
+  for (from, to) in [
+    ("&after=cat", ""), ("after=cat", "after=cat&after=cat"), ("after=cat", "after=committee"),
+    ("after=cat", "after=mother"), ("after=cat", "after=first_guest"), ("after=cat", "after=Al"),
+    ("after=cat", "after="), ("after=agent", "after=cat"),
+  ] {
+    expect choices_in(forged(placed_link, from, to)) is none
+  }
+}
+
+test "an address from before guests could move still ignores a parameter called “after”" {
+  expect choices_in("/{sample_link}&after=agent") == sample
+  expect choices_in("/#after=agent") == Choices {}
 }
 
 // About one character in seven is a space.
