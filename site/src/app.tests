@@ -143,7 +143,7 @@ const controls: List<Text> = [
   evening_slider,
 ]
 
-fn check_focus(tab: BrowserTab, control: Str, window_height: Int) {
+pub fn check_focus(tab: BrowserTab, control: Str, window_height: Int) {
   expect tab.is_focused(control)
   box = tab.bounding_box(css(":focus"))
   expect box.y >= 0.0 and box.y + box.height <= F64(window_height)
@@ -186,9 +186,9 @@ test "Tab goes through a guest's buttons and the form, and keeps each in sight" 
   tab.resize(width, height)
   tab.focus("Unpick the cat")
   for (key, control) in [
-    ("tab", "Unpick Ann"), ("tab", "Reword Ann"), ("tab", "Remove Ann"), ("tab", "Thank someone"),
-    ("enter", "Who"), ("tab", "What he says"), ("tab", "Stitch it in"), ("tab", "Cancel"),
-    ("enter", "Thank someone"),
+    ("tab", "Unpick Ann"), ("tab", "Reword Ann"), ("tab", "Remove Ann"),
+    ("tab", "Move Ann earlier"), ("tab", "Thank someone"), ("enter", "Who"),
+    ("tab", "What he says"), ("tab", "Stitch it in"), ("tab", "Cancel"), ("enter", "Thank someone"),
   ] {
     tab.press(key)
     check_focus(tab, control, height)

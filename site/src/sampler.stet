@@ -2,6 +2,7 @@
 import ./bearing
 import ./evening { Evening }
 import ./geometry { Point }
+import ./guests { Direction }
 import ./layout { Panel, lay_out }
 import ./link { Choices }
 import ./names
@@ -108,6 +109,9 @@ pub fn remove_guest(seat: Size) {
   @guests.remove(seat)
   keep_using(used)
 }
+
+// Returns their new seat. The evening is as long as it was, so the bookmark needs no mending.
+pub fn move_guest(seat: Size, direction: Direction) -> Size { @guests.move(seat, direction) }
 
 // The bookmark may lie past the end of a speech that has shrunk, and he mustn't jump back to it.
 fn keep_using(used: Length) {

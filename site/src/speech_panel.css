@@ -26,6 +26,9 @@ button { gap: 0.3em; min-height: 2rem; padding: 0 0.7em; font-size: 2.4cqw; }
 @media (width < 900px) {
   .pencil { stroke-width: 1.4; }
   button { min-height: 8.5cqw; font-size: 0.85rem; }
-  .scissors { width: 11cqw; font-size: 1rem; }
-  .scissors span { display: none; }
+  .scissors, .mover { width: 11cqw; padding: 0; font-size: 1rem; }
+  :is(.scissors, .mover) span { display: none; }
+
+  /* The row ends where the lines do, short of the scissors. In a wide font, the arrows give way. */
+  .alterations { max-width: 86%; gap: 1.7cqw; }
 }

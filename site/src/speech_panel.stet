@@ -1,5 +1,6 @@
 // The speech, pencilled on the cloth and stitched over as he says it.
 import icons { Icon }
+import ./guests { Direction }
 import ./layout { button_row_drop }
 import ./mother { Mother, hoop_radius }
 import ./needlework { EndKnot, Thread }
@@ -9,6 +10,9 @@ import ./thank_form
 import ./thread { Length, Place }
 
 pub view SpeechPanel() {
+  live drafted =
+    sampler.order.topics.filter(topic => sampler.draft.any(word => word.topic == topic))
+
   <section class="speech" aria-label="The speech">
     <svg
       viewBox="0 0 {sampler.panel.width} {sampler.lines.height}"
@@ -23,8 +27,8 @@ pub view SpeechPanel() {
       }
       <Portrait/>
     </svg>
-    for topic in Topic.all {
-      if topic.seat is some(seat) and seat >= sampler.guests.list.size { continue }
+    // A guest's seat can change, so it's by name that their buttons go with them.
+    for topic in @drafted key sampler.guests.name_of(topic) {
       if topic.can_unpick { <Scissors topic={topic}/> }
       if topic.seat is some(seat) { <Alterations topic={topic} seat={seat}/> }
     }
@@ -112,5 +116,33 @@ view Alterations(topic: Topic, seat: Size) {
       <Icon name={icons.x}/>
       "Remove"
     </button>
+    for direction in Direction.all { <Mover name={name} seat={seat} direction={direction}/> }
   </div>
+}
+
+view Mover(name: Str, seat: Size, direction: Direction) {
+  <button
+    id="move-{seat}-{direction.name}"
+    class="sewn mover"
+    aria-label="Move {name} {direction.name}"
+    disabled={thank_form.is_open or not sampler.guests.can_move(seat, direction)}
+    on.click={move_and_follow(seat, direction)}
+  >
+    <Icon name={if direction == :earlier { icons.arrow_up } else { icons.arrow_down }}/>
+    <span>{direction.label}</span>
+  </button>
+}
+
+// The focus goes with the pressed button, or if that's now disabled, to the other one.
+fn move_and_follow(seat: Size, direction: Direction) {
+  new_seat = sampler.move_guest(seat, direction)
+  onward = if sampler.guests.can_move(new_seat, direction) {
+    direction
+  } else {
+    direction.opposite()
+  }
+
+  button = "move-{new_seat}-{onward.name}"
+  Window.scroll_into_view(button)
+  Window.focus(button)
 }
