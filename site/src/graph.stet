@@ -92,13 +92,13 @@ fn wish_for(band: Band) -> Wish {
   middle = plot.x_of(sampler.tonight, (band.from + band.to) / 2)
   Wish {
     end: (middle + name_overhang).round().to_int_clamped(),
-    reach: names.reach(sampler.guests.name_of(band.topic), sampler.panel),
+    reach: names.reach(sampler.guests.name_of(band.topic), sampler.panel, sampler.slant),
   }
 }
 
 view Paragraphs() {
   bands = plot.bands(sampler.words, sampler.order)
-  ends = names.spread(bands.map(band => wish_for(band)), names.spacing(sampler.panel))
+  ends = names.spread(bands.map(band => wish_for(band)), names.spacing(sampler.panel, sampler.slant))
 
   <g>
     for i, band in bands { <Paragraph band={band} name_end={F64(ends[i])}/> }
@@ -118,7 +118,7 @@ view Paragraph(band: Band, name_end: F64) {
         d="M{(from + to) / 2.0} {bottom}L{name_end - name_overhang} {name_top - 9.0}"
       />
     }
-    <text transform="translate({name_end} {name_top}) rotate({-names.slant_degrees})">
+    <text transform="translate({name_end} {name_top}) rotate({-sampler.slant.degrees})">
       {sampler.guests.name_of(band.topic)}
     </text>
   </g>

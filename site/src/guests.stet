@@ -56,6 +56,11 @@ pub fn Guests.order(self) -> Order {
   Order { topics }
 }
 
+// The paragraphs that are on the cloth, in order.
+pub fn Guests.topics(self) -> List<Topic> {
+  @order().topics.filter(topic => not (topic.seat is some(seat) and seat >= @list.size))
+}
+
 fn names_taken_beside(others: [Guest]) -> List<Text> {
   his_topics.map(topic => Text(topic.name)) + others.map(guest => guest.wording.name)
 }

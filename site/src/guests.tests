@@ -68,9 +68,7 @@ pub fn every_placing(three: Guests) -> List<Guests> {
 }
 
 fn names_in_order(guests: Guests) -> List<Text> {
-  guests.order().topics
-    .filter(topic => (topic.seat else -1) < guests.list.size)
-    .map(topic => guests.name_of(topic))
+  guests.topics().map(topic => guests.name_of(topic))
 }
 
 // Each word that he says, with whom it's for and what it takes, in no order of the speech's.

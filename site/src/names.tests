@@ -1,23 +1,34 @@
 import test_tabs { BrowserTab, css }
 import ./geometry { Point, point }
+import ./guests { every_placing, seated }
 import ./measuring { numbers, points }
 import ./visit { open_thanking }
-import ./wording { Wording, nearly_12_m }
+import ./wording { Wording, ann_briefly, gran, nearly_12_m, tom }
 
 test "names stay put where there's room, and otherwise make way" {
   wishes = [(20, 50), (150, 50), (300, 50), (301, 50), (302, 50)]
   expect spread(wishes.map(((end, reach)) => Wish { end, reach }), 30) == [50, 150, 274, 304, 334]
 }
 
-// The more names follow one, the further left it can be pushed, so this is the worst case.
-test "there's room for all ten, even if the guests' are as wide as can be" {
-  panel = each(Panel.all)
-  wishes = Topic.all.map(topic => {
-    name = if topic.seat is none { Text(topic.name) } else { "W".repeat(12) }
-    Wish { end: last_end, reach: reach(name, panel) }
-  })
+fn wide_guests(letters: Int) -> Guests {
+  seated(["WW", "WM", "MW"].map(start => Wording(start + "W".repeat(letters - 2), ".")))
+}
 
-  for i, end in spread(wishes, spacing(panel)) { expect end >= wishes[i].reach }
+// The more names follow one, the further left it can be pushed, so three guests are the worst case.
+test "there's room for all ten, wherever the guests are and however wide their names" {
+  panel = each(Panel.all)
+  for guests in every_placing(wide_guests(each(2..=12))) {
+    slant = slant_for(guests, panel)
+    wishes = guests.topics().map(topic => {
+      Wish { end: last_end, reach: reach(guests.name_of(topic), panel, slant) }
+    })
+
+    for i, end in spread(wishes, spacing(panel, slant)) { expect end >= wishes[i].reach }
+  }
+}
+
+test "while the guests follow the cat, even the widest names keep the usual slant" {
+  expect slant_for(wide_guests(12), each(Panel.all)) == :gentle
 }
 
 fn end_of_name(tab: BrowserTab, index: Int) -> Point {
@@ -35,6 +46,7 @@ fn check_names(tab: BrowserTab, count: Int) {
     // They all slant alike, so two are clear if their ends are a line of type apart, across the
     // slant.
     line = tab.bounding_box(css("text", text: "knee")).height * 340.0 / graph.width
+    slant = -numbers(tab, ".band:first-child text", "transform")[2].to_radians()
     for i, box in boxes {
       expect graph.x <= box.x and box.x + box.width <= graph.x + graph.width
       expect box.y + box.height <= graph.y + graph.height
@@ -66,6 +78,23 @@ test "the widest names aren't cut off, even on the shortest band at the far left
   check_names(tab, 10)
   for who in ["committee", "agent", "rivals", "teacher", "cat"] { tab.click("Unpick the {who}") }
   check_names(tab, 5)
+}
+
+test "all ten names can be read once guests have moved" with test_tabs {
+  set_time_limit(120s)
+  tab = open_thanking([ann_briefly, tom, gran])
+  tab.click("Move Ann later")
+  for _ in 0..3 { tab.click("Move Gran earlier") }
+  check_names(tab, 10)
+}
+
+test "the widest names aren't cut off just after the greeting, with eight to follow"
+    with test_tabs {
+  set_time_limit(120s)
+  name = each("W", "m").repeat(12)
+  tab = open_thanking([Wording(name, "."), tom, gran])
+  for _ in 0..5 { tab.click("Move {name} earlier") }
+  check_names(tab, 10)
 }
 
 test "each name is tied to the middle of its own band" with test_tabs {

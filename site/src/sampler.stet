@@ -58,6 +58,7 @@ pub live mood = bearing.mood(@scene)
 
 pub var panel = fitting_panel()
 pub live lines = lay_out(@draft, @panel)
+pub live slant = names.slant_for(@guests, @panel)
 pub live stage_bottom = names.stage_bottom(@guests, @panel)
 
 pub fn tonight_in(flare: Flare) -> Evening {

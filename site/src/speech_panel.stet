@@ -10,9 +10,6 @@ import ./thank_form
 import ./thread { Length, Place }
 
 pub view SpeechPanel() {
-  live drafted =
-    sampler.order.topics.filter(topic => sampler.draft.any(word => word.topic == topic))
-
   <section class="speech" aria-label="The speech">
     <svg
       viewBox="0 0 {sampler.panel.width} {sampler.lines.height}"
@@ -28,7 +25,7 @@ pub view SpeechPanel() {
       <Portrait/>
     </svg>
     // A guest's seat can change, so it's by name that their buttons go with them.
-    for topic in @drafted key sampler.guests.name_of(topic) {
+    for topic in sampler.guests.topics() key sampler.guests.name_of(topic) {
       if topic.can_unpick { <Scissors topic={topic}/> }
       if topic.seat is some(seat) { <Alterations topic={topic} seat={seat}/> }
     }
