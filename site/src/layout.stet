@@ -35,6 +35,9 @@ const button_height = 52.0
 // A guest's paragraph has a row of buttons under it, whose middle is this far below its last line.
 pub const button_row_drop = 12.0 + button_height / 2.0
 
+// On a crowded cloth, his mother's hoop needs this much more to clear the cat's scissors.
+const hoop_clearance = 10.0
+
 // `starts` has the left end of each word's baseline.
 pub data Layout { starts: List<Point>, height: F64 }
 
@@ -44,18 +47,24 @@ pub fn lay_out(words: [Word], panel: Panel) -> Layout {
   paragraphs = Topic.all.count(topic => words.any(word => word.topic == topic))
 
   // Guests can crowd the cloth while his paragraphs are of one line, and each needs its scissors.
-  has_guests = words.any(word => word.topic.seat is not none)
-  narrowest = if has_guests { button_height - line_height } else { 10.0 }
+  narrowest = if has_guests(words) { button_height - line_height } else { 10.0 }
   gap = ((stage_height - tight.height) / F64(paragraphs - 1)).floor().clamp(narrowest, widest_gap)
   spread = wrap(words, panel, gap)
   Layout { ..spread, height: max(spread.height, stage_height) }
 }
 
+fn has_guests(words: [Word]) -> Bool { words.any(word => word.topic.seat is not none) }
+
 fn wrap(words: [Word], panel: Panel, paragraph_gap: F64) -> Layout {
   var starts = List<Point>(), pen = point(line_start, line_height)
   for i, word in words {
     if i > 0 and word.topic != words[i - 1].topic {
-      if words[i - 1].topic.seat is not none { pen.y += button_height }
+      if words[i - 1].topic.seat is not none {
+        pen.y += button_height
+      } else if word.topic == :mother and has_guests(words) {
+        pen.y += hoop_clearance
+      }
+
       pen = point(line_start, pen.y + line_height + paragraph_gap)
     } else if pen.x + word.lettering.width > panel.line_end {
       pen = point(line_start, pen.y + line_height)

@@ -79,6 +79,10 @@ test "with guests, no button covers a word, his mother or another button" {
     Wording("Wife", nearly_12_m),
     Wording("Al", "gj"),
   ])
+  if each(false, true) {
+    for name in ["Ms", "Wife", "Al"] { tab.click("Move {name} earlier") }
+  }
+
   tab.resize(each(320, 899, 900, 1280), 800)
   for ramble in [0, 4, 10] {
     tab.type("How much he rambles", "{ramble}")
