@@ -180,7 +180,8 @@ fn check_bands(tab: BrowserTab, visit: Visit) {
   units_per_mm = 282.0 / F64(costs.sum())
   guests = visit.guests.filter(guest => not guest.is_unpicked).map(guest => guest.name)
   expect tab.count(css(".band")) == 7 - visit.unpicked.size + guests.size
-  expect tab.texts(css(".band text"))[6 - visit.unpicked.size..] == guests + ["mother"]
+  expect tab.texts(css(".band text"))
+    == visit.order.filter(name => guests.has(name) or words.any(word => word.topic.name == name))
   for topic in Topic.all {
     first = words.find_where(word => word.topic == topic) else continue
     end = first + words.count(word => word.topic == topic)
@@ -374,6 +375,33 @@ test "they agree as guests are added, unpicked, reworded and removed, and after 
 
   tab.reload()
   check_page(tab, Visit { ..visit, place: 0 })
+}
+
+test "they agree as guests are moved among other changes, and after a reload" {
+  set_time_limit(120s)
+  tab = open_tab("/")
+  var visit = Visit {}
+  for step in [Step.drag(each(330, 400)), :thank(:wife), :thank(:zoe), :snip(:teacher)] {
+    visit.take_step(tab, step)
+  }
+
+  for step in [
+    Step.alter(0, :earlier), :alter(1, :earlier), :alter(0, :later), :alter(0, :earlier),
+    :alter(0, :earlier), :ramble(0),
+  ] {
+    visit.take_step(tab, step)
+    check_page(tab, visit)
+  }
+
+  tab.reload()
+  check_page(tab, Visit { ..visit, place: 0 })
+}
+
+test "after a move, thread that Unpick gave back isn't used again by Restore" {
+  set_time_limit(120s)
+  _ = check_visit([
+    :thank(:zoe), :widen(10), :drag(390), :snip(:cat), :alter(0, :earlier), :snip(:cat),
+  ])
 }
 
 type Steps = List<Step> where it.size <= 8

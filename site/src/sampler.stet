@@ -111,8 +111,13 @@ pub fn remove_guest(seat: Size) {
   keep_using(used)
 }
 
-// Returns their new seat. The evening is as long as it was, so the bookmark needs no mending.
-pub fn move_guest(seat: Size, direction: Direction) -> Size { @guests.move(seat, direction) }
+// Returns their new seat.
+pub fn move_guest(seat: Size, direction: Direction) -> Size {
+  used = @said
+  new_seat = @guests.move(seat, direction)
+  keep_using(used)
+  new_seat
+}
 
 // The bookmark may lie past the end of a speech that has shrunk, and he mustn't jump back to it.
 fn keep_using(used: Length) {

@@ -28,7 +28,7 @@ pub type Step =
   | alter(Seat, Alteration)
 
 pub type Seat = Int where 0 <= it < 3
-pub type Alteration = reword(Sample) | remove | snip
+pub type Alteration = reword(Sample) | remove | snip | earlier | later
 pub type Sample = ann | ann_briefly | wife | zoe | dot
 
 table written(sample: Sample) -> Wording {
@@ -47,13 +47,15 @@ pub fn Thanks.new(wording: Wording) -> Thanks {
   Thanks { name: wording.name, words, cost: words.sum(word => Lettering(word).length()) }
 }
 
-// `place` is how far the evening has been dragged, or none if that's to its end.
+// `order` has every paragraph's name, and `guests` are in that order too. `place` is how far the
+// evening has been dragged, or none if that's to its end.
 pub data Visit {
   flare: Flare = 2,
   row_count: RowCount = 32,
   ramble: Ramble = 7,
   unpicked: List<Topic> = [],
   guests: List<Thanks> = [],
+  order: List<Text> = ["greeting", "committee", "agent", "rivals", "teacher", "cat", "mother"],
   place: Int? = 0,
 }
 
@@ -114,16 +116,18 @@ pub fn Visit.take_step(edit self, tab: BrowserTab, step: Step) {
     :thank(sample) => {
       thank(tab, written(sample))
       if @has_guest(written(sample).name) { return tab.click("Cancel") }
-      @set_guests(@guests + [Thanks(written(sample))])
+      order = @order[..@order.size - 1] + [written(sample).name, "mother"]
+      @set_guests(@guests + [Thanks(written(sample))], order)
     }
     :alter(seat, how) => if not @guests.is_empty() { @alter(tab, seat % @guests.size, how) }
   }
 }
 
 // The thread used so far stays the same, unless the speech is now shorter or he was at its end.
-fn Visit.set_guests(edit self, take guests: List<Thanks>) {
+fn Visit.set_guests(edit self, guests: [Thanks], take order: List<Text>) {
   used = @said()
-  @guests = guests
+  @guests = order.flat_map(name => guests.filter(guest => guest.name == name))
+  @order = order
   if @place is not none { @place = min(used, @length()) }
 }
 
@@ -139,17 +143,31 @@ fn Visit.alter(edit self, tab: BrowserTab, seat: Int, how: Alteration) {
       paste_in(tab, afresh)
       if afresh.name != name and @has_guest(afresh.name) { return tab.click("Cancel") }
       reworded = Thanks { ..Thanks(afresh), is_unpicked }
-      @set_guests(@guests[..seat] + [reworded] + @guests[seat + 1..])
+      order = @order.map(other => if other == name { afresh.name } else { other })
+      @set_guests(@guests[..seat] + [reworded] + @guests[seat + 1..], order)
     }
     :remove => {
       tab.click("Remove {name}")
-      @set_guests(@guests[..seat] + @guests[seat + 1..])
+      @set_guests(@guests[..seat] + @guests[seat + 1..], @order.filter(other => other != name))
     }
+    :earlier => @swap(tab, "Move {name} earlier", name, -1)
+    :later => @swap(tab, "Move {name} later", name, 1)
     :snip => {
       tab.click(if is_unpicked { "Restore {name}" } else { "Unpick {name}" })
       @guests[seat].is_unpicked = not is_unpicked
     }
   }
+}
+
+fn Visit.swap(edit self, tab: BrowserTab, button: Str, name: Str, offset: Int) {
+  at = @order.find(name) else panic("they aren't in the speech")
+  is_stuck = @order[at + offset] is "greeting" | "mother"
+  expect tab.is_disabled(button) == is_stuck
+  if is_stuck { return }
+  tab.click(button)
+  var order = @order
+  order.swap(at, at + offset)
+  @set_guests(@guests, order)
 }
 
 pub fn open_after(steps: [Step]) -> BrowserTab {
@@ -161,14 +179,17 @@ pub fn open_after(steps: [Step]) -> BrowserTab {
 
 pub fn Visit.words(self) -> List<Word> {
   his = drafts[@ramble].filter(word => not @unpicked.has(word.topic))
-  var words = his.filter(word => word.topic != :mother)
-  for seat, guest in @guests {
+  var words = List<Word>()
+  for name in @order {
+    words += his.filter(word => word.topic.name == name)
+    seat = @guests.find_where(guest => guest.name == name) else continue
+    guest = @guests[seat]
     if guest.is_unpicked { continue }
     topic = [Topic.first_guest, :second_guest, :third_guest][seat]
     words += guest.words.map(text => Word { number: 0, topic, text, lettering: Lettering(text) })
   }
 
-  words + his.filter(word => word.topic == :mother)
+  words
 }
 
 pub fn Visit.costs(self) -> List<Int> { @words().map(word => Int(word.lettering.length())) }
