@@ -98,7 +98,8 @@ fn wish_for(band: Band) -> Wish {
 
 view Paragraphs() {
   bands = plot.bands(sampler.words, sampler.order)
-  ends = names.spread(bands.map(band => wish_for(band)), names.spacing(sampler.panel, sampler.slant))
+  ends =
+    names.spread(bands.map(band => wish_for(band)), names.spacing(sampler.panel, sampler.slant))
 
   <g>
     for i, band in bands { <Paragraph band={band} name_end={F64(ends[i])}/> }

@@ -1,5 +1,5 @@
 // The people whom the visitor has him thank.
-import ./speech { Order, Topic, guest_topics, his_topics }
+import ./speech { Order, Topic, his_topics }
 import ./wording { Wording }
 
 const seats = 3
@@ -29,6 +29,11 @@ pub type Guests { pub readonly list: List<Guest> }
       not @list[earlier].wording.name.equals_no_case_ascii(@list[later].wording.name)
     }
   }
+  // They sit in the order that they're thanked, and all before his mother.
+  claim every guest in @list { Int(guest.follows) <= Int(Topic.cat) }
+  claim every later in 0..@list.size {
+    every earlier in 0..later { Int(@list[earlier].follows) <= Int(@list[later].follows) }
+  }
 
 pub fn Guests.new() -> Guests { Guests { list: [] } }
 
@@ -46,15 +51,10 @@ pub fn Guests.unpicked(self) -> List<Topic> {
   Topic.all.filter(topic => topic.seat is some(seat) and @list.get(seat)?.is_unpicked == true)
 }
 
-pub fn Guests.order(self) -> Order {
-  var topics = his_topics
-  for seat, topic in guest_topics {
-    follows = @list.get(seat)?.follows else :cat
-    topics.insert(Int(follows) + 1 + seat, topic)
-  }
+// How many paragraphs come before a seat's. The empty seats follow the cat.
+fn Guests.turn(self, seat: Size) -> Int { Int(@list.get(seat)?.follows else :cat) + 1 + seat }
 
-  Order { topics }
-}
+pub fn Guests.order(self) -> Order { Order(@turn(0), @turn(1), @turn(2)) }
 
 // The paragraphs that are on the cloth, in order.
 pub fn Guests.topics(self) -> List<Topic> {
@@ -95,6 +95,9 @@ pub fn Guests.remove(edit self, seat: Size) {
 
 pub fn Guests.unpick_or_restore(edit self, seat: Size) {
   require seat < @list.size
+  spec before = (old @list)[seat]
+  claim @list
+    == (old @list).with_item_at(seat, Guest { ..before, is_unpicked: not before.is_unpicked })
 
   @list[seat].is_unpicked = not @list[seat].is_unpicked
 }
@@ -108,13 +111,39 @@ fn Guests.is_next_to_guest(self, seat: Size, direction: Direction) -> Bool {
 pub fn Guests.can_move(self, seat: Size, direction: Direction) -> Bool {
   require seat < @list.size
 
+  // He has seven paragraphs of his own, and only the first and last of the speech can't be passed.
+  claim result == (0 < @turn(seat) + direction.step < 7 + @list.size - 1)
+
   furthest: Topic = if direction == :earlier { :greeting } else { :cat }
   @is_next_to_guest(seat, direction) or @list[seat].follows != furthest
+}
+
+// A paragraph, apart from where it sits.
+spec type Content = his(Topic) | theirs(Wording, is_unpicked: Bool) | vacant
+
+spec fn Guests.content_at(self, turn: Int) -> Content {
+  topic = @order().topics[turn]
+  seat = topic.seat else return :his(topic)
+  guest = @list.get(seat) else return :vacant
+  :theirs(guest.wording, guest.is_unpicked)
 }
 
 // Swaps a guest's paragraph with its neighbour, and returns the seat that they now have.
 pub fn Guests.move(edit self, seat: Size, direction: Direction) -> Size {
   require seat < @list.size and @can_move(seat, direction)
+  spec from = (old self).turn(seat)
+  spec to = if direction == :earlier { from - 1 } else { from + 1 }
+  claim result < @list.size and @turn(result) == to
+  claim every turn in 0..10 {
+    @content_at(turn)
+      == (old self).content_at(if turn == from { to } else if turn == to { from } else { turn })
+  }
+
+  // Nobody is lost, doubled, reworded, unpicked or restored.
+  claim is_permutation(
+    @list.map(guest => (guest.wording, guest.is_unpicked)),
+    (old @list).map(guest => (guest.wording, guest.is_unpicked)),
+  )
 
   if @is_next_to_guest(seat, direction) {
     @list.swap(seat, seat + direction.step)

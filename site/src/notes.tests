@@ -18,7 +18,7 @@ test "the notes give tonight's figures" with test_tabs {
 }
 
 test "in every knit, flares buy more than the longest paragraph that he could say" {
-  paragraphs = plot.bands(speech.draft(speech.most_ramble), speech.Order {})
+  paragraphs = plot.bands(speech.draft(speech.most_ramble), speech.usual_order)
   for row_count in trousers.fewest_rows..=trousers.most_rows {
     extra = Trousers { flare: flares, row_count }.rows().sum()
       - Trousers { flare: drainpipes, row_count }.rows().sum()

@@ -20,10 +20,40 @@ pub table Topic | can_unpick: Bool | seat: Size? {
 }
 
 pub const his_topics = Topic.all.filter(topic => topic.seat is none)
-pub const guest_topics = [Topic.first_guest, :second_guest, :third_guest]
 
 // The order in which he takes the paragraphs. An empty seat has a turn too, but no words.
-pub data Order { topics: List<Topic> = Topic.all }
+pub type Order { pub readonly topics: List<Topic> }
+  // Each has just one turn. He opens with the greeting, and his mother comes last.
+  claim @topics.size == 10
+  claim every topic: Topic { @topics.has(topic) }
+  claim every later in 0..@topics.size {
+    every earlier in 0..later { @topics[earlier] != @topics[later] }
+  }
+  claim @topics.first() == :greeting and @topics.last() == :mother
+
+// Takes the turn of each guest's seat, which is how many paragraphs come before it.
+pub fn Order.new(first: Int, second: Int, third: Int) -> Order {
+  proved require 0 < first < second < third < 9
+  claim result.topics[first] == :first_guest
+    and result.topics[second] == :second_guest
+    and result.topics[third] == :third_guest
+
+  // His own paragraphs keep their order.
+  claim result.topics.filter(topic => topic.seat is none) == his_topics
+
+  var topics = his_topics
+  topics.insert(first, :first_guest)
+  prove topics.filter(topic => topic.seat is none) == his_topics
+  topics.insert(second, :second_guest)
+  prove topics.filter(topic => topic.seat is none) == his_topics
+  topics.insert(third, :third_guest)
+  Order { topics }
+}
+
+// All three seats follow the cat.
+pub const usual_order = Order(6, 7, 8)
+
+spec fn Order.turn_of(self, topic: Topic) -> Int { @topics.find(topic) else @topics.size }
 
 // Each sentence comes with the least that he has to ramble to say it.
 const sentences: List<(Topic, Ramble, Text)> = [
@@ -85,7 +115,7 @@ pub fn has_aside(topic: Topic, ramble: Ramble) -> Bool {
 }
 
 // Every word that's drafted on the cloth, whether or not it's been unpicked since.
-pub fn draft(ramble: Ramble, thanks: [Text] = [], order: Order = Order {}) -> List<Word> {
+pub fn draft(ramble: Ramble, thanks: [Text] = [], order: Order = usual_order) -> List<Word> {
   // A word's place on the cloth is looked up by its number.
   claim every i in 0..result.size { result[i].number == i }
 
@@ -94,16 +124,19 @@ pub fn draft(ramble: Ramble, thanks: [Text] = [], order: Order = Order {}) -> Li
 
   // No paragraph comes out of turn, so nobody is thanked after his mother.
   claim every later in 0..result.size {
-    every earlier in 0..later { Int(result[earlier].topic) <= Int(result[later].topic) }
+    every earlier in 0..later {
+      order.turn_of(result[earlier].topic) <= order.turn_of(result[later].topic)
+    }
   }
 
   claim if result.any(word => word.topic == :mother) { result.last()?.topic == :mother }
 
   var words = List<Word>()
   for at, topic in order.topics {
-    invariant every word in words { Int(word.topic) < at }
+    invariant every word in words { order.turn_of(word.topic) < at }
     invariant every other: Topic {
-      said_of(words, other) == if Int(other) < at { paragraph(other, ramble, thanks) } else { [] }
+      said_of(words, other)
+        == if order.turn_of(other) < at { paragraph(other, ramble, thanks) } else { [] }
     }
 
     add_paragraph(edit words, topic, paragraph(topic, ramble, thanks))
