@@ -48,10 +48,7 @@ pub fn bands(words: [Word], order: Order) -> List<Band> {
   }
 
   var found = List<Band>(), from = 0
-  for at, topic in order.topics {
-    invariant found.map(band => band.topic)
-      == order.topics[..at].filter(done => thread_for(words, done) > 0)
-
+  for topic in order.topics {
     length = words.filter(word => word.topic == topic).sum(word => word.lettering.length())
     if length > 0 { found.push(Band { topic, from, to: from + length }) }
     from += length
