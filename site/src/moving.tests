@@ -124,13 +124,15 @@ test "places are kept as guests are reworded, added and removed, and Tab follows
 test "the button with the focus stays in sight, all the way up and all the way down" {
   set_time_limit(120s)
   (width, height) = each((320, 640), (320, 256), (700, 620), (1280, 620))
-  tab = open_thanking([ann, tom, gran])
+
+  // On a phone, this name steepens as it nears the greeting, which pushes the speech down.
+  tab = open_thanking([ann, tom, Wording("GRANDMA MAUD", gran.text)])
   tab.resize(width, height)
-  tab.focus("Move Gran earlier")
+  tab.focus("Move GRANDMA MAUD earlier")
   for (way, back) in [("earlier", "later"), ("later", "earlier")] {
     for press in 1..=7 {
       tab.press("enter")
-      check_focus(tab, "Move Gran {if press < 7 { way } else { back }}", height)
+      check_focus(tab, "Move GRANDMA MAUD {if press < 7 { way } else { back }}", height)
     }
   }
 }
