@@ -1,7 +1,9 @@
 // When a guest is removed or moved, another guest's button can come under the finger.
 import test_tabs { BrowserTab, css, open_tab, wait }
 import ./geometry { Point, point }
-import ./visit { open_thanking, thank }
+import ./guests { seated }
+import ./link { Choices, ending_for }
+import ./visit { Seat, open_thanking, thank }
 import ./wording { Wording, ann_briefly, tom }
 
 with test_tabs
@@ -80,4 +82,92 @@ test "Bob's own Earlier works again at once, and so does Enter" {
   }
 
   expect tab.texts(css(".band text"))[4..] == ["teacher", "Bob", "cat", "Ann", "mother"]
+}
+
+type Means = mouse | finger | key
+type Button = remove | earlier | later | scissors | reword
+type Pause = Int where 0 <= it <= 4
+
+// A press on one of a guest's buttons, some quarters of a second after the last.
+data Press { pause: Pause, means: Means, seat: Seat, button: Button }
+
+fn label_of(tab: BrowserTab, button: Button, name: Str) -> Text {
+  match button {
+    :remove => "Remove {name}"
+    :earlier | :later => "Move {name} {button.name}"
+    :scissors => if tab.count("Unpick {name}") == 1 { "Unpick {name}" } else { "Restore {name}" }
+    :reword => "Reword {name}"
+  }
+}
+
+fn press_by(tab: BrowserTab, means: Means, label: Str) {
+  match means {
+    :mouse => tab.click(label)
+    :finger => tab.tap(label)
+    :key => tab.press_in(label, "enter")
+  }
+}
+
+// Every press changes the page, apart from those that README.md says are ignored, which change
+// nothing, not even the focus.
+fn check_presses(presses: [Press]) {
+  var names: List<Text> = ["Al", "Bo", "Cy"]
+  guests = seated(names.map(name => Wording(name, "Hi.")))
+  tab = open_tab("/" + ending_for(Choices { ramble: 0, guests }))
+  tab.focus("Copy link")
+  var left_to_wait = 0s, last_shifted = ""
+  for i, press in presses {
+    wait(250ms * press.pause)
+    left_to_wait -= 250ms * press.pause
+    if names.is_empty() { return }
+    seat = press.seat % names.size
+    name = copy names[seat]
+    label = label_of(tab, press.button, name)
+    if tab.is_disabled(label) { continue }
+
+    (before, focus) = (tab.screen(), tab.name_of(css(":focus")))
+    press_by(tab, press.means, label)
+    if press.means != :key and left_to_wait > 0s and name != last_shifted {
+      expect tab.screen() == before and tab.is_focused(focus)
+      continue
+    }
+
+    expect tab.screen() != before
+    if press.means != :key and press.button is :remove | :earlier | :later {
+      left_to_wait = 1s
+      last_shifted = name
+    }
+
+    if press.button == :remove { _ = names.remove(seat) }
+    if press.button == :reword {
+      names[seat] = "G{i}"
+      if last_shifted == name { last_shifted = names[seat] }
+      tab.type("Who", names[seat])
+      tab.press("enter")
+    }
+  }
+}
+
+test "after a removal or a move, each of another guest's buttons waits for just a second" {
+  set_time_limit(120s)
+  first = Press { pause: 0, means: :mouse, seat: 2, button: each(Button.remove, :earlier) }
+  button = each(Button.all)
+  check_presses([first] + [0, 3, 1].map(pause => Press { pause, means: :mouse, seat: 0, button }))
+}
+
+test "the moved guest's buttons work at once, even under a new name or in a new seat" {
+  check_presses([
+    Press { pause: 0, means: :mouse, seat: 1, button: :earlier },
+    Press { pause: 0, means: :mouse, seat: 1, button: :reword },
+    Press { pause: 0, means: :key, seat: 0, button: :earlier },
+    Press { pause: 0, means: :mouse, seat: 0, button: :scissors },
+    Press { pause: 0, means: :mouse, seat: 1, button: :scissors },
+  ])
+}
+
+type Presses = List<Press> where it.size <= 8
+
+test "in any run of clicks, taps and keys, just those presses are ignored" (presses: Presses) {
+  set_time_limit(120s)
+  check_presses(presses)
 }
