@@ -1,4 +1,4 @@
-import test_tabs { BrowserTab, css }
+import test_tabs { BrowserTab, css, wait }
 import ./geometry { Point, point }
 import ./guests { every_placing, seated }
 import ./measuring { numbers, points }
@@ -84,6 +84,7 @@ test "all ten names can be read once guests have moved" with test_tabs {
   set_time_limit(120s)
   tab = open_thanking([ann_briefly, tom, gran])
   tab.click("Move Ann later")
+  wait(1s)
   for _ in 0..3 { tab.click("Move Gran earlier") }
   check_names(tab, 10)
 }

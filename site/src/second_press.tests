@@ -84,6 +84,13 @@ test "Bob's own Earlier works again at once, and so does Enter" {
   expect tab.texts(css(".band text"))[4..] == ["teacher", "Bob", "cat", "Ann", "mother"]
 }
 
+test "his own scissors don't wait" {
+  tab = open_thanking([ann_briefly, bob])
+  tab.click("Remove Ann")
+  tab.click("Unpick the cat")
+  expect tab.is_visible("Restore the cat")
+}
+
 type Means = mouse | finger | key
 type Button = remove | earlier | later | scissors | reword
 type Pause = Int where 0 <= it <= 4
@@ -165,9 +172,24 @@ test "the moved guest's buttons work at once, even under a new name or in a new 
   ])
 }
 
-type Presses = List<Press> where it.size <= 8
+test "a tap starts the wait and keeps to it, just as a click does" {
+  set_time_limit(120s)
+  check_presses(
+    [Press { pause: 0, means: :finger, seat: 2, button: :earlier }]
+      + Button.all.map(button => Press { pause: 0, means: :finger, seat: 0, button })
+      + [
+        Press { pause: 3, means: :finger, seat: 2, button: :scissors },
+        Press { pause: 0, means: :finger, seat: 1, button: :remove },
+        Press { pause: 3, means: :finger, seat: 0, button: :reword },
+        Press { pause: 1, means: :finger, seat: 0, button: :later },
+      ]
+  )
+}
 
-test "in any run of clicks, taps and keys, just those presses are ignored" (presses: Presses) {
+// A finger needs Chromium, where 200 runs would take 20 minutes.
+type Presses = List<Press> where it.size <= 8 and it.all(press => press.means != :finger)
+
+test "in any run of clicks and keys, just those presses are ignored" (presses: Presses) {
   set_time_limit(120s)
   check_presses(presses)
 }

@@ -5,6 +5,7 @@ import ./layout { button_row_drop }
 import ./mother { Mother, hoop_radius }
 import ./needlework { EndKnot, Thread }
 import ./sampler
+import ./second_press
 import ./speech { Topic, Word }
 import ./thank_form
 import ./thread { Length, Place }
@@ -66,21 +67,37 @@ view Portrait() {
   </g>
 }
 
+// A press that's ignored doesn't take the focus either.
+view ParagraphButton(topic: Topic, on.press: PointerEvent, children: view(), ...button) {
+  fn is_ignored(press: PointerEvent) -> Bool {
+    topic.seat is not none and second_press.is_ignored(sampler.guests.name_of(topic), press)
+  }
+
+  <button
+    ...
+    on.mousedown={if is_ignored(event) { event.prevent_default() }}
+    on.click={if not is_ignored(event) { on.press(event) }}
+  >
+    children()
+  </button>
+}
+
 view Scissors(topic: Topic) {
   live is_unpicked = sampler.unpicked.has(topic)
   live verb = if @is_unpicked { "Restore" } else { "Unpick" }
   live whom = if topic.seat is none { "the {topic.name}" } else { sampler.guests.name_of(topic) }
 
-  <button
+  <ParagraphButton
+    topic={topic}
     class="sewn scissors"
     class.inked={@is_unpicked}
     aria-label="{@verb} {@whom}"
     style.top="{(first_baseline(topic) - 6.0) * 100.0 / sampler.lines.height}%"
-    on.click={sampler.unpick_or_restore(topic)}
+    on.press={sampler.unpick_or_restore(topic)}
   >
     <Icon name={if @is_unpicked { icons.undo_2 } else { icons.scissors }}/>
     <span>{@verb}</span>
-  </button>
+  </ParagraphButton>
 }
 
 // These wait while the form is open, so that what's typed isn't lost or given to the wrong guest.
@@ -91,43 +108,52 @@ view Alterations(topic: Topic, seat: Size) {
   middle = sampler.lines.starts[last].y + button_row_drop
 
   <div class="alterations" style.top="{middle * 100.0 / sampler.lines.height}%">
-    <button
+    <ParagraphButton
+      topic={topic}
       id="reword-{seat}"
       class="sewn"
       aria-label="Reword {name}"
       disabled={thank_form.is_open}
-      on.click={thank_form.open(:reword(seat))}
+      on.press={thank_form.open(:reword(seat))}
     >
       <Icon name={icons.pencil}/>
       "Reword"
-    </button>
-    <button
+    </ParagraphButton>
+    <ParagraphButton
+      topic={topic}
       class="sewn"
       aria-label="Remove {name}"
       disabled={thank_form.is_open}
-      on.click={
+      on.press={
+        second_press.note_shift(name, value)
         sampler.remove_guest(seat)
         Window.focus("thank")
       }
     >
       <Icon name={icons.x}/>
       "Remove"
-    </button>
-    for direction in Direction.all { <Mover name={name} seat={seat} direction={direction}/> }
+    </ParagraphButton>
+    for direction in Direction.all { <Mover topic={topic} seat={seat} direction={direction}/> }
   </div>
 }
 
-view Mover(name: Str, seat: Size, direction: Direction) {
-  <button
+view Mover(topic: Topic, seat: Size, direction: Direction) {
+  name = sampler.guests.name_of(topic)
+
+  <ParagraphButton
+    topic={topic}
     id="move-{seat}-{direction.name}"
     class="sewn mover"
     aria-label="Move {name} {direction.name}"
     disabled={thank_form.is_open or not sampler.guests.can_move(seat, direction)}
-    on.click={move_and_follow(seat, direction)}
+    on.press={
+      second_press.note_shift(name, value)
+      move_and_follow(seat, direction)
+    }
   >
     <Icon name={if direction == :earlier { icons.arrow_up } else { icons.arrow_down }}/>
     <span>{direction.label}</span>
-  </button>
+  </ParagraphButton>
 }
 
 // The focus goes with the pressed button, or if that's now disabled, to the other one.

@@ -1,4 +1,4 @@
-import test_tabs { css, open_tab }
+import test_tabs { css, open_tab, wait }
 import ./measuring { evening_slider, thread_in_words }
 import ./visit { open_thanking }
 import ./wording { Wording, ann, gran, nearly_12_m, tom }
@@ -80,7 +80,10 @@ test "with guests, no button covers a word, his mother or another button" {
     Wording("Al", "gj"),
   ])
   if each(false, true) {
-    for name in ["Ms", "Wife", "Al"] { tab.click("Move {name} earlier") }
+    for name in ["Ms", "Wife", "Al"] {
+      tab.click("Move {name} earlier")
+      wait(1s)
+    }
   }
 
   tab.resize(each(320, 899, 900, 1280), 800)

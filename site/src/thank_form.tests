@@ -1,4 +1,4 @@
-import test_tabs { BrowserTab, css, open_tab, role }
+import test_tabs { BrowserTab, css, open_tab, role, wait }
 import ./measuring { evening_slider, heard, thread_in, thread_in_trousers }
 import ./scale { loops_match }
 import ./visit { open_after, open_thanking, stitch_in, thank }
@@ -134,6 +134,7 @@ test "a guest who's added again goes last, and one who's reworded stays put, and
   thank(tab, tom)
   expect tab.texts(css(".band text"))[5..] == ["cat", "Ann", "Gran", "Tom", "mother"]
 
+  wait(1s)
   tab.click("Unpick Gran")
   tab.click("Reword Gran")
   stitch_in(tab, "Nan", "Hi, Nan.")

@@ -1,6 +1,6 @@
 // A plain model of a visit to the page. It shares the draft, the cost of a word and the length of a
 // row with the page, since scale.tests measures those, and works out all the rest for itself.
-import test_tabs { BrowserTab, open_tab }
+import test_tabs { BrowserTab, open_tab, wait }
 import ./lettering { Lettering }
 import ./measuring { evening_slider }
 import ./speech { Ramble, Topic, Word, draft }
@@ -134,6 +134,8 @@ fn Visit.set_guests(edit self, guests: [Thanks], take order: List<Text>) {
 fn Visit.has_guest(self, name: Str) -> Bool { @guests.any(guest => guest.name == name) }
 
 fn Visit.alter(edit self, tab: BrowserTab, seat: Int, how: Alteration) {
+  // Another guest may have just been removed or moved.
+  wait(1s)
   Thanks { name, is_unpicked, .. } = @guests[seat]
   match how {
     :reword(sample) => {
