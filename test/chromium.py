@@ -1,0 +1,119 @@
+"""Drives the built page in Chromium, for what a page test can't set up or see."""
+import contextlib
+import functools
+import http.server
+import json
+import os
+import subprocess
+import tempfile
+import threading
+
+
+class Tab:
+    def __init__(self, browser, origin):
+        self.browser, self.origin = browser, origin
+        self.last_id, self.unread, self.session = 0, b"", {}
+        target = self.send("Target.createTarget", url="about:blank")
+        self.session = self.send("Target.attachToTarget", flatten=True, **target)
+
+    def send(self, method, **params):
+        """Runs a command of the DevTools protocol, and returns its result."""
+        self.last_id += 1
+        command = {"id": self.last_id, "method": method, "params": params, **self.session}
+        self.browser.stdin.write(json.dumps(command).encode() + b"\0")
+        self.browser.stdin.flush()
+        while True:
+            while b"\0" not in self.unread:
+                more = self.browser.stdout.read1()
+                assert more, "Chromium has gone"
+                self.unread += more
+            message, self.unread = self.unread.split(b"\0", 1)
+            reply = json.loads(message)
+            if reply.get("id") == self.last_id:
+                assert "error" not in reply, reply
+                return reply["result"]
+
+    def evaluate(self, code):
+        reply = self.send("Runtime.evaluate", expression=code, awaitPromise=True, returnByValue=True)
+        assert "exceptionDetails" not in reply, reply
+        return reply["result"].get("value")
+
+    def wait_for_draw(self, until="true"):
+        self.evaluate(f"""(async () => {{
+            do await new Promise(requestAnimationFrame); while (!({until}))
+            await new Promise(requestAnimationFrame)
+        }})()""")
+
+    def visit(self, address):
+        self.send("Page.navigate", url="about:blank")
+        self.send("Page.navigate", url=self.origin + address)
+        self.wait_for_draw(until="document.querySelector('.needle')")
+
+    def resize(self, width, height):
+        self.send(
+            "Emulation.setDeviceMetricsOverride",
+            width=width, height=height, deviceScaleFactor=0, mobile=False,
+        )
+        self.wait_for_draw()
+
+    def ask(self, selector, question):
+        """What `question` gives for each match, which it knows as `it`."""
+        return self.evaluate(
+            f"[...document.querySelectorAll({json.dumps(selector)})].map(it => {question})"
+        )
+
+    def boxes(self, selector):
+        return self.ask(selector, "it.getBoundingClientRect().toJSON()")
+
+    def set_slider(self, selector, value):
+        self.ask(selector, f"(it.value = {value}, it.dispatchEvent(new Event('input', {{bubbles: true}})))")
+        self.wait_for_draw()
+
+    def drag(self, start, end):
+        for kind, (x, y) in [("mousePressed", start), ("mouseMoved", end), ("mouseReleased", end)]:
+            self.send("Input.dispatchMouseEvent", type=kind, x=x, y=y, button="left", clickCount=1)
+        self.wait_for_draw()
+
+    def pixels(self, box):
+        """What's painted in a box of the window, as columns of (red, green, blue)."""
+        x, y, width, height = (round(box[side]) for side in ["x", "y", "width", "height"])
+        picture = self.send("Page.captureScreenshot")["data"]
+        rgba = self.evaluate(f"""(async () => {{
+            const bytes = Uint8Array.from(atob("{picture}"), c => c.charCodeAt(0))
+            const pen = new OffscreenCanvas({width}, {height}).getContext("2d")
+            pen.drawImage(await createImageBitmap(new Blob([bytes])), {-x}, {-y})
+            return [...pen.getImageData(0, 0, {width}, {height}).data]
+        }})()""")
+        colours = [tuple(rgba[i:i + 3]) for i in range(0, len(rgba), 4)]
+        return [colours[column::width] for column in range(width)]
+
+
+class Files(http.server.SimpleHTTPRequestHandler):
+    def log_message(self, *_):
+        pass
+
+
+@contextlib.contextmanager
+def open_tab():
+    files = functools.partial(Files, directory=os.environ["SITE"])
+    with (
+        http.server.ThreadingHTTPServer(("127.0.0.1", 0), files) as server,
+        tempfile.TemporaryDirectory(ignore_cleanup_errors=True) as profile,
+    ):
+        threading.Thread(target=server.serve_forever, daemon=True).start()
+        command = [
+            os.environ.get("CHROME_PATH", "chromium"), "--headless", "--remote-debugging-pipe",
+            "--disable-background-networking", f"--user-data-dir={profile}",
+        ]
+
+        # Root can't have Chromium's sandbox.
+        if os.geteuid() == 0:
+            command.append("--no-sandbox")
+
+        # Chromium talks on descriptors 3 and 4, and quits when they're closed.
+        with subprocess.Popen(
+            ["sh", "-c", 'exec "$@" 3<&0 4>&1 >/dev/null 2>&1', "sh", *command],
+            stdin=subprocess.PIPE, stdout=subprocess.PIPE,
+        ) as browser:
+            yield Tab(browser, f"http://127.0.0.1:{server.server_port}")
+        server.shutdown()
