@@ -4,9 +4,12 @@ import functools
 import http.server
 import json
 import os
+import select
 import subprocess
 import tempfile
 import threading
+
+PATIENCE_SECONDS = 120
 
 
 class Tab:
@@ -15,6 +18,8 @@ class Tab:
         self.last_id, self.unread, self.session = 0, b"", {}
         target = self.send("Target.createTarget", url="about:blank")
         self.session = self.send("Target.attachToTarget", flatten=True, **target)
+        self.wait_for_draw()
+        self.send("Page.enable")
 
     def send(self, method, **params):
         """Runs a command of the DevTools protocol, and returns its result."""
@@ -22,16 +27,21 @@ class Tab:
         command = {"id": self.last_id, "method": method, "params": params, **self.session}
         self.browser.stdin.write(json.dumps(command).encode() + b"\0")
         self.browser.stdin.flush()
+        reply = self.read_until("id", self.last_id)
+        assert "error" not in reply, reply
+        return reply["result"]
+
+    def read_until(self, field, value):
         while True:
             while b"\0" not in self.unread:
-                more = self.browser.stdout.read1()
-                assert more, "Chromium has gone"
+                is_ready = select.select([self.browser.stdout], [], [], PATIENCE_SECONDS)[0]
+                more = is_ready and os.read(self.browser.stdout.fileno(), 1 << 20)
+                assert more, "Chromium has stopped answering"
                 self.unread += more
-            message, self.unread = self.unread.split(b"\0", 1)
-            reply = json.loads(message)
-            if reply.get("id") == self.last_id:
-                assert "error" not in reply, reply
-                return reply["result"]
+            text, self.unread = self.unread.split(b"\0", 1)
+            message = json.loads(text)
+            if message.get(field) == value:
+                return message
 
     def evaluate(self, code):
         reply = self.send("Runtime.evaluate", expression=code, awaitPromise=True, returnByValue=True)
@@ -44,9 +54,10 @@ class Tab:
             await new Promise(requestAnimationFrame)
         }})()""")
 
-    def visit(self, address):
-        self.send("Page.navigate", url="about:blank")
-        self.send("Page.navigate", url=self.origin + address)
+    def visit(self, ending=""):
+        # The page ignores a query, and a new one makes it load afresh.
+        self.send("Page.navigate", url=f"{self.origin}/?{self.last_id}{ending}")
+        self.read_until("method", "Page.loadEventFired")
         self.wait_for_draw(until="document.querySelector('.needle')")
 
     def resize(self, width, height):
