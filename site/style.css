@@ -93,3 +93,12 @@ input[type="range"]::-moz-range-thumb {
   background: var(--button);
   box-shadow: var(--lift);
 }
+
+/* Forced colours leave out gradients and shadows, which are all that a slider is made of. */
+@media (forced-colors: active) {
+  input[type="range"]::-webkit-slider-runnable-track { height: 4px; background: CanvasText; }
+  input[type="range"]::-moz-range-track { height: 4px; background: CanvasText; }
+
+  input[type="range"]::-webkit-slider-thumb { margin-top: -10px; background: Highlight; }
+  input[type="range"]::-moz-range-thumb { background: Highlight; }
+}
