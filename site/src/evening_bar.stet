@@ -2,6 +2,7 @@
 import icons { Icon }
 import ./notches { last_notch, notch_at, said_at }
 import ./sampler
+import ./slider { Slider }
 import ./thread { in_words }
 
 pub view EveningBar() {
@@ -12,15 +13,13 @@ pub view EveningBar() {
     <PlayButton/>
     <label>
       <span>"Drag through the evening"</span>
-      <input
-        type="range"
-        min="0"
-        max={last_notch}
-        value={@notch}
+      <Slider
+        notch={@notch}
+        low={0}
+        high={last_notch}
         aria-valuetext={position_in_words()}
-        style.--filled="{@notch * 100 / last_notch}%"
-        on.pointerdown={sampler.go_to(sampler.said)}
-        on.input={sampler.go_to(said_at(value, @length))}
+        on.take_hold={sampler.go_to(sampler.said)}
+        on.slide={sampler.go_to(said_at(value, @length))}
       />
     </label>
     <p class="account">

@@ -1,5 +1,6 @@
 // The stitched graph. It uses the stage's coordinates, and can be dragged along like the slider.
 import ./geometry { Point, point }
+import ./grip
 import ./names { Wish }
 import ./needlework { EndKnot, FrenchKnot, Thread }
 import ./plot { Band, left, right, y_of }
@@ -12,62 +13,20 @@ const width = 340.0
 const top = y_of(waist)
 const bottom = y_of(0)
 
-// A browser has taken a finger over for scrolling, if it's going to, within this many pixels.
-const drift_pixels = 16.0
-
-// The pointer that's on the graph, and where in the window it landed.
-data Grip { pointer: Int, landing: Point, is_sliding: Bool }
-
 // Guests can make the speech so long that the lines leave no room for labels on their left.
 live is_steep = plot.x_of(sampler.tonight, sampler.tonight_in(drainpipes).length()) < 180.0
 
 pub view Graph() {
-  var grip: Grip? = none
-
-  fn take_hold(event: PointerEvent) {
-    is_pinch = event.touch and @grip is not none
-    if is_pinch or event.button != 0 {
-      @grip = none
-      return
-    }
-
-    // A finger that has only just landed may be about to scroll the page.
-    landing = point(event.client_x, event.client_y)
-    @grip = Grip { pointer: event.id, landing, is_sliding: not event.touch }
-    slide(event)
-  }
-
-  fn slide(event: PointerEvent) {
-    held = @grip else return
-    if held.pointer != event.id { return }
-    moved = point(event.client_x, event.client_y) - held.landing
-    if held.is_sliding or moved.x.abs() > max(drift_pixels, moved.y.abs()) {
-      @grip = Grip { ..held, is_sliding: true }
-      follow(event)
-    }
-  }
-
-  // The second finger of a pinch may land anywhere.
-  task let_go {
-    run while @grip is not none
-
-    await Window.wait_for_press_outside(".graph")
-    @grip = none
-  }
-
   <svg
     class="graph"
     viewBox="0 230 {width} {sampler.stage_bottom - 230.0}"
     font-size={sampler.panel.type_size}
     role="img"
     aria-label="A graph of the hem's height through the speech"
-    on.pointerdown={take_hold(event)}
-    on.pointermove={slide(event)}
-    on.pointerup={
-      if @grip?.pointer == event.id { follow(event) }
-      @grip = none
-    }
-    on.pointercancel={@grip = none}
+    on.pointerdown={if grip.press(event) { follow(event) }}
+    on.pointermove={if grip.move(event) { follow(event) }}
+    on.pointerup={if grip.lift(event) { follow(event) }}
+    on.pointercancel={grip.cancel()}
   >
     <text class="heading" x="0" y={top - 32.0}>"The height of his hems, word by word"</text>
     <Paragraphs/>

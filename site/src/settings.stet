@@ -1,5 +1,6 @@
 // The three sliders.
 import ./sampler
+import ./slider { Slider }
 import ./speech { ramble_name }
 import ./trousers { knit_name, style_name }
 
@@ -39,15 +40,13 @@ view Setting(label: Str, reading: Str, notch: Int, low: Int, high: Int, on.slide
   <label>
     <span>{label}</span>
     <i class="reading">{reading}</i>
-    <input
-      type="range"
+    <Slider
       aria-label={label}
       aria-valuetext={reading}
-      min={low}
-      max={high}
-      value={notch}
-      style.--filled="{(notch - low) * 100 / (high - low)}%"
-      on.input={on.slide(value)}
+      notch={notch}
+      low={low}
+      high={high}
+      on.slide={on.slide(value)}
     />
   </label>
 }
