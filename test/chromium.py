@@ -1,8 +1,10 @@
 """Drives the built page in Chromium, for what a page test can't set up or see."""
+import base64
 import contextlib
 import functools
 import http.server
 import json
+import math
 import os
 import select
 import subprocess
@@ -15,7 +17,7 @@ PATIENCE_SECONDS = 120
 class Tab:
     def __init__(self, browser, origin):
         self.browser, self.origin = browser, origin
-        self.last_id, self.unread, self.session = 0, b"", {}
+        self.last_id, self.unread, self.session = 0, bytearray(), {}
         target = self.send("Target.createTarget", url="about:blank")
         self.session = self.send("Target.attachToTarget", flatten=True, **target)
         self.wait_for_draw()
@@ -80,6 +82,12 @@ class Tab:
         self.ask(selector, f"(it.value = {value}, it.dispatchEvent(new Event('input', {{bubbles: true}})))")
         self.wait_for_draw()
 
+    def print(self, inches):
+        """The page as a PDF, on paper of this width and height."""
+        reply = self.send("Page.printToPDF", paperWidth=inches[0], paperHeight=inches[1])
+        self.wait_for_draw()
+        return base64.b64decode(reply["data"])
+
     def drag(self, start, end):
         for kind, (x, y) in [("mousePressed", start), ("mouseMoved", end), ("mouseReleased", end)]:
             self.send("Input.dispatchMouseEvent", type=kind, x=x, y=y, button="left", clickCount=1)
@@ -105,13 +113,17 @@ class Files(http.server.SimpleHTTPRequestHandler):
 
 
 @contextlib.contextmanager
-def open_tab():
+def open_tab(zoom=1.0):
     files = functools.partial(Files, directory=os.environ["SITE"])
     with (
         http.server.ThreadingHTTPServer(("127.0.0.1", 0), files) as server,
         tempfile.TemporaryDirectory(ignore_cleanup_errors=True) as profile,
     ):
         threading.Thread(target=server.serve_forever, daemon=True).start()
+        os.mkdir(f"{profile}/Default")
+        with open(f"{profile}/Default/Preferences", "w") as preferences:
+            json.dump({"partition": {"default_zoom_level": {"x": math.log(zoom, 1.2)}}}, preferences)
+
         command = [
             os.environ.get("CHROME_PATH", "chromium"), "--headless", "--remote-debugging-pipe",
             "--disable-background-networking", f"--user-data-dir={profile}",
