@@ -38,12 +38,24 @@ hgroup [role="alert"] {
 
 /* These proportions are the widths in layout.stet, so that both panels are drawn to one scale. */
 .panels { display: grid; }
-.panels.beside { grid-template-columns: minmax(0, 600fr) minmax(0, 660fr); }
+.beside .panels { grid-template-columns: minmax(0, 600fr) minmax(0, 660fr); }
 
-@media (width < 900px) {
-  main { max-width: 36rem; padding-inline: 12px; outline-offset: -5px; }
-  header { display: contents; }
-  hgroup { margin-bottom: 0.6rem; }
-  hgroup p { line-height: 1.25; }
-  .panels { margin-top: 0.6rem; }
+main.below { max-width: 36rem; padding-inline: 12px; outline-offset: -5px; }
+.below header { display: contents; }
+.below hgroup { margin-bottom: 0.6rem; }
+.below hgroup p { line-height: 1.25; }
+.below .panels { margin-top: 0.6rem; }
+
+@media print {
+  /* A browser shrinks this to fit the paper. */
+  main.beside { min-width: 900px; }
+
+  /* The needle is drawn from the stage, so the speech mustn't be pushed to the next sheet without
+     it, whichever layout a browser prints. What's inline is moved, or cut, as one picture. */
+  .panels { display: inline-grid; width: 100%; vertical-align: top; }
+}
+
+/* Chromium shrinks a page by at most a third, which isn't enough for small paper. */
+@media print and (width < 600px) {
+  main.beside { zoom: 0.5; }
 }

@@ -14,7 +14,7 @@ with address.Copier = address.BrowserCopier {}
 const title = "And Finally, My Mother"
 
 view Page() {
-  <main class="light">
+  <main class="light {sampler.panel.name}">
     <Textures/>
     <header>
       <hgroup>
@@ -28,7 +28,7 @@ view Page() {
       </hgroup>
       <Verdict/>
     </header>
-    <div class="panels {sampler.panel.name}">
+    <div class="panels">
       <Stage/>
       <SpeechPanel/>
       <Invitation/>

@@ -30,10 +30,12 @@ label { flex: 1; gap: 0; }
 .account b { display: block; color: var(--wool); font-size: 1.25rem; }
 .equals { font-size: 1.25rem; }
 
-@media (width < 900px) {
-  .bar { column-gap: 0.7rem; padding-inline: 0.7rem; }
-  button { width: 7.6rem; }
-  button, label { font-size: 0.85rem; }
-  .account { flex-basis: 100%; justify-content: center; gap: 0.4rem; font-size: 0.8rem; }
-  .account b, .equals { display: inline; font-size: inherit; }
+:global(.below) .bar { column-gap: 0.7rem; padding-inline: 0.7rem; }
+:global(.below) button { width: 7.6rem; }
+:global(.below) :is(button, label) { font-size: 0.85rem; }
+:global(.below) .account { flex-basis: 100%; justify-content: center; gap: 0.4rem; font-size: 0.8rem; }
+:global(.below) .account :is(b, .equals) { display: inline; font-size: inherit; }
+
+@media print {
+  .bar { position: static; }
 }

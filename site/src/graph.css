@@ -36,6 +36,4 @@ path { fill: none; stroke: currentColor; stroke-linecap: round; }
 .rise { --ply: 3.8px; stroke-dasharray: 7.5 7; }
 .level { stroke: var(--gold); stroke-width: 1.7; stroke-dasharray: 5 4; }
 
-@media (width < 900px) {
-  .heading { display: none; }
-}
+:global(.below) .heading { display: none; }

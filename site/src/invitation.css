@@ -6,7 +6,5 @@ p { font-size: 0.9rem; font-style: italic; line-height: 1.25; }
 #full { margin-block: 0.3rem; }
 
 /* Beside him, the buttons tuck under the last line, so that the page still fits above the bar. */
-@media (width >= 900px) {
-  .invitation { position: relative; margin-top: -1.6%; }
-  button { min-height: 1.5rem; }
-}
+:global(.beside) .invitation { position: relative; margin-top: -1.6%; }
+:global(.beside) button { min-height: 1.5rem; }

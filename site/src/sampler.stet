@@ -1,4 +1,5 @@
 // What the visitor has chosen, and all that follows from it.
+import browser { window }
 import ./bearing
 import ./evening { Evening }
 import ./geometry { Point }
@@ -155,6 +156,8 @@ fn move_bookmark(length: Length) {
   @bookmark = if length >= @tonight.length() { :end } else { :at(length) }
 }
 
+// The style sheets follow this choice, by a class. A media query of their own could disagree with
+// it, as one does on paper, or where a zoomed window's width is rounded.
 fn fitting_panel() -> Panel {
   if Window.size().0 < 900 { :below } else { :beside }
 }
@@ -163,5 +166,19 @@ task follow_window {
   loop {
     await Window.wait_for(["resize"])
     @panel = fitting_panel()
+  }
+}
+
+// Below him, the speech wouldn't fit on a sheet. Beside him the page is shorter, and loses its
+// scroll.
+task prepare_for_paper {
+  loop {
+    await Window.wait_for(["beforeprint"])
+    scrolled = window.scroll_y
+    @panel = :beside
+    await Window.wait_for(["afterprint"])
+    @panel = fitting_panel()
+    await next_draw()
+    window.scroll_to(0, scrolled)
   }
 }

@@ -12,8 +12,6 @@ label > * { font-size: 2.6cqw; white-space: nowrap; }
 span { font-weight: 700; }
 i { font-weight: 400; }
 
-@media (width < 900px) {
-  .settings { top: -2rem; height: calc(35.13cqw + 2rem); }
-  label { flex-direction: column; line-height: 1; }
-  label > * { font-size: 3.4cqw; }
-}
+:global(.below) .settings { top: -2rem; height: calc(35.13cqw + 2rem); }
+:global(.below) label { flex-direction: column; line-height: 1; }
+:global(.below) label > * { font-size: 3.4cqw; }

@@ -133,7 +133,9 @@ view Alterations(topic: Topic, seat: Size) {
       <Icon name={icons.x}/>
       "Remove"
     </ParagraphButton>
-    for direction in Direction.all { <Mover topic={topic} seat={seat} direction={direction}/> }
+    for direction in Direction.all {
+      <Mover topic={topic} seat={seat} direction={direction}/>
+    }
   </div>
 }
 

@@ -1,6 +1,4 @@
 .stage { position: relative; align-self: start; container-type: inline-size; }
 
 /* The sliders need more room than their corner has on a small screen. */
-@media (width < 900px) {
-  .stage { margin-top: 2.2rem; }
-}
+:global(.below) .stage { margin-top: 2.2rem; }

@@ -17,9 +17,7 @@ strong.long { display: block; font-size: 0.9rem; }
 .happy, .happy strong { color: var(--tape); }
 
 /* On the first line, the needle stands up to 22 units above a speech that's 660 wide. */
-@media (width >= 900px) {
-  .verdict { margin-bottom: 4.2%; }
-}
+:global(.beside) .verdict { margin-bottom: 4.2%; }
 
 /* Its height mustn't follow its words, or a slider below it would move while it's held. They wrap
    on a narrow cloth, which a short window has too. */
@@ -35,6 +33,6 @@ strong.long { display: block; font-size: 0.9rem; }
 }
 
 /* On a phone it stays in sight, so that someone who unpicks a paragraph sees what that did. */
-@media (width < 900px) and (height > 600px) {
-  .verdict { position: sticky; top: 0; z-index: 3; }
+@media screen and (height > 600px) {
+  :global(.below) .verdict { position: sticky; top: 0; z-index: 3; }
 }
