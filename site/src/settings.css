@@ -8,10 +8,10 @@
 }
 
 label { display: flex; flex-wrap: wrap; justify-content: space-between; gap: 0; }
-label > * { font-size: 2.6cqw; white-space: nowrap; }
+label > :global(*) { font-size: 2.6cqw; white-space: nowrap; }
 span { font-weight: 700; }
 i { font-weight: 400; }
 
 :global(.below) .settings { top: -2rem; height: calc(35.13cqw + 2rem); }
 :global(.below) label { flex-direction: column; line-height: 1; }
-:global(.below) label > * { font-size: 3.4cqw; }
+:global(.below) label > :global(*) { font-size: 3.4cqw; }
