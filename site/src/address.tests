@@ -52,14 +52,30 @@ test "a copied link opens the same speech at his ankle, and so does a reload" {
   expect loops_match(thread_in_trousers(tab), 1062)
 }
 
+const anns_link =
+  "/#v=1&legs=2&rows=32&ramble=7&who=Ann&says=I+thank+Ann%2C+who+drove+me+here.&check=d719905a"
+
 test "a link that was sent before guests could move opens as it did" {
-  sent =
-    "/#v=1&legs=2&rows=32&ramble=7&who=Ann&says=I+thank+Ann%2C+who+drove+me+here.&check=d719905a"
-  tab = open_tab(sent)
+  tab = open_tab(anns_link)
   expect not tab.is_visible(notice)
   expect tab.texts(css(".band text"))[5..] == ["cat", "Ann", "mother"]
   expect tab.texts(css(".verdict strong")) == ["The thread gives out at “drove”, 9.4 m short."]
-  expect press_copy(tab) == sent
+  expect press_copy(tab) == anns_link
+}
+
+test "an escaped link opens the usual speech with a notice, and a stranger's ending with none" {
+  usual = heard(open_tab("/"))
+  for (address, is_damaged) in [
+    (anns_link.replace("=", "%3D").replace("&", "%26"), true),
+    (anns_link.replace("=", "%3D"), true),
+    (anns_link.replace("=", "%253D").replace("&", "%2526"), true),
+    ("/#v%3", true),
+    ("/#top", false),
+    ("/#utm_source=x", false),
+  ] {
+    tab = open_tab(address)
+    expect tab.is_visible(notice) == is_damaged and heard(tab) == usual
+  }
 }
 
 test "a link that's damaged or would be refused opens the usual speech, with a notice" {
