@@ -36,6 +36,54 @@ test "a link that's cut anywhere, or has any character lost or changed, is refus
   }
 }
 
+// What a program that passes a link on may do to it. It always escapes =.
+data Escaping { also_percent: Bool, also_ampersand: Bool, also_plus: Bool, is_lower_case: Bool }
+
+fn escaped(text: Str, how: Escaping) -> Text {
+  var result = Text(text)
+  for (is_escaped, sign, code) in [
+    (how.also_percent, "%", "%25"),
+    (how.also_ampersand, "&", "%26"),
+    (how.also_plus, "+", "%2B"),
+    (true, "=", if how.is_lower_case { "%3d" } else { "%3D" }),
+  ] {
+    if is_escaped { result = result.replace(sign, code) }
+  }
+
+  result
+}
+
+type Escapings = List<Escaping> where 1 <= it.size <= 5
+
+test "however a link is escaped, it's refused, whole or cut anywhere" (rounds: Escapings) {
+  for link in [sample_link, placed_link] {
+    var whole = Text(link), after_a_stranger = link.replace("#", "#utm_source=x&")
+    for how in rounds {
+      whole = escaped(whole, how)
+      after_a_stranger = escaped(after_a_stranger, how)
+    }
+
+    for end in 2..=whole.size { expect choices_in(whole[..end]) is none }
+    expect choices_in(after_a_stranger) is none
+    expect choices_in(whole + "&utm_source=x") is none
+  }
+}
+
+test "an ending that was never ours isn't refused, however it's escaped" (rounds: Escapings) {
+  for stranger in [
+    "#top", "#utm_source=x&video=1", "#v2=1", "#v%20x", "#v%C3%A9lo", "#who%3F", "#5%",
+  ] {
+    var ending = Text(stranger)
+    for how in rounds { ending = escaped(ending, how) }
+    expect choices_in(ending) == Choices {}
+  }
+}
+
+test "nor is one of our names inside another parameter, or an escaped one beside a whole link" {
+  expect choices_in("/#next=%2Fwatch%3Fv%3D1") == Choices {}
+  expect choices_in("/{sample_link}&v%3D1") == sample
+}
+
 // Edits a link, and gives it the right checksum again.
 pub fn forged(address: Str, from: Str, to: Str) -> Text {
   params = own_params(address.replace(from, to)).filter(it => it.name != "check")
