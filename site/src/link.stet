@@ -58,20 +58,48 @@ fn sealed(params: [Param]) -> List<Param> {
 // The choices that an address holds, or none if it's damaged or the page would refuse any of them.
 pub fn choices_in(address: Str) -> Choices? {
   params = own_params(address)
-  if params.is_empty() { return Choices {} }
+  if params.is_empty() {
+    return if is_escaped(address) { none } else { Choices {} }
+  }
+
   choices = try choose(params)
 
   // This tests the checksum, and that nothing in the link was passed over.
   if sealed(describe(choices)) == params { choices } else { none }
 }
 
-fn own_params(address: Str) -> List<Param> {
-  fragment = address.cut('#').1 else return []
+// Whoever adds a parameter to the end may begin with a ?, and the page's own are all escaped.
+fn params_in(text: Str) -> List<Param> { url.parse_query(text.replace("?", "&")) }
 
-  // Whoever adds a parameter to the end may begin with a ?, and the page's own are all escaped.
-  params = url.parse_query(fragment.replace("?", "&"))
+fn own_params(address: Str) -> List<Param> {
+  params = params_in(address.cut('#').1 else return [])
   has_places = params.has(param("v", "2"))
   params.filter(it => own_names.has(it.name) or (has_places and it.name == "after"))
+}
+
+// A link whose = have been escaped reads as names with no values, which have ours inside them. It
+// may have been cut in the middle of its first escape.
+fn is_escaped(address: Str) -> Bool {
+  fragment = address.cut('#').1 else return false
+  params_in(escaped_just_once(fragment))
+    .flat_map(it => params_in(it.name))
+    .any(it => it.name is "v" | "v%" | "v%2" | "v%3" or (own_names.has(it.name) and it.value != ""))
+}
+
+// Each further escaping has only put 25 after a %.
+fn escaped_just_once(text: Str) -> Text {
+  var once = ""
+  for i, piece in text.split('%').list() {
+    var rest = piece
+    if i > 0 {
+      once.push('%')
+      while rest.strip_prefix("25") is some(shorter) { rest = shorter }
+    }
+
+    once.add(rest)
+  }
+
+  once
 }
 
 fn values(params: [Param], name: Str) -> List<Text> {
