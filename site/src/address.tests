@@ -1,10 +1,9 @@
 import test_tabs { BrowserTab, css, open_tab, wait }
-import ./guests { seated }
 import ./link { forged }
-import ./measuring { evening_slider, heard, thread_in_trousers }
-import ./scale { loops_match }
+import ./measuring { evening_slider, heard, loops_match, thread_in_trousers }
+import ./samples { ann, gran, seated, tom }
 import ./visit { open_after, open_thanking, thank }
-import ./wording { Wording, ann, gran, tom }
+import ./wording { Wording }
 
 with test_tabs
 

@@ -1,6 +1,6 @@
-import ./scale { every_pattern, every_unpicking }
+import ./samples { every_pattern, every_unpicking, nearly_12_m }
 import ./visit { Thanks, Visit }
-import ./wording { Wording, nearly_12_m }
+import ./wording { Wording }
 
 test suggest {
   [:unpick]                      => "Unpick someone."

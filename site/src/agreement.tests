@@ -3,10 +3,9 @@ import test_tabs { BrowserTab, css, open_tab, role, wait }
 import ./geometry { Point, point }
 import ./man { check_undershorts }
 import ./measuring {
-  check_dangling_end, dashes_of, end_of, evening_slider, numbers, points, position_of, thread_in,
-  thread_in_trousers, thread_in_words, widest_gap,
+  check_dangling_end, dashes_of, end_of, evening_slider, loops_match, numbers, points, position_of,
+  stitches_match, thread_in, thread_in_trousers, thread_in_words, widest_gap,
 }
-import ./scale { loops_match, stitches_match }
 import ./speech { Topic }
 import ./thread { in_words }
 import ./visit { Step, Visit, count_off }

@@ -1,7 +1,7 @@
 import test_tabs { BrowserTab, css, open_tab, role, wait }
 import ./measuring { evening_slider, is_within_bound, thread_in_trousers, thread_in_words }
+import ./samples { ann }
 import ./visit { open_thanking }
-import ./wording { ann }
 
 with test_tabs
 

@@ -1,7 +1,8 @@
 import test_tabs { BrowserTab, css, open_tab }
 import ./measuring { dashes_of, evening_slider, numbers, open_mid_speech, points, widest_gap }
+import ./samples { nearly_12_m }
 import ./visit { open_thanking }
-import ./wording { Wording, nearly_12_m }
+import ./wording { Wording }
 
 with test_tabs
 

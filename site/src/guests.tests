@@ -1,14 +1,6 @@
-import ./speech { Word, draft, spoken }
-import ./wording { Refusal, ann, ann_briefly, gran, tom }
-
-pub fn seated(wordings: [Wording]) -> Guests {
-  var guests = Guests()
-  for wording in wordings {
-    guests.add(wording) catch _ { panic("that guest was refused") }
-  }
-
-  guests
-}
+import ./samples { ann, ann_briefly, every_placing, gran, moved, seated, tom }
+import ./speech { draft, spoken }
+import ./wording { Refusal }
 
 test "three fill the seats, even if they're unpicked" {
   expect not seated([ann, tom]).is_full()
@@ -42,29 +34,6 @@ test "when a guest is removed, the same people are unpicked" {
   guests.remove(0)
   guests.add(tom)
   expect guests.unpicked().is_empty() and guests.thanks() == [gran.text, tom.text]
-}
-
-// Moves a guest as far as they can go, up to that many places.
-pub fn moved(take guests: Guests, seat: Size, direction: Direction, places: Int) -> Guests {
-  var at = seat
-  for _ in 0..places {
-    if guests.can_move(at, direction) { at = guests.move(at, direction) }
-  }
-
-  guests
-}
-
-// All 56 ways for three guests to sit among his paragraphs without passing each other.
-pub fn every_placing(three: Guests) -> List<Guests> {
-  var found = List<Guests>()
-  for first in 0..=5 {
-    for second in 0..=first {
-      two_placed = moved(moved(three, 0, :earlier, first), 1, :earlier, second)
-      for third in 0..=second { found.push(moved(two_placed, 2, :earlier, third)) }
-    }
-  }
-
-  found
 }
 
 fn names_in_order(guests: Guests) -> List<Text> {

@@ -1,6 +1,5 @@
-import ./guests { every_placing, moved, seated }
 import ./lettering { hand }
-import ./wording { ann, gran, nearly_12_m, tom }
+import ./samples { ann, every_placing, gran, moved, nearly_12_m, seated, tom }
 
 const sample = Choices {
   pattern: Trousers { flare: 4, row_count: 35 },

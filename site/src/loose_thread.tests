@@ -1,6 +1,6 @@
 import test_tabs { css }
-import ./measuring { check_dangling_end, loose_length, thread_in_trousers }
-import ./scale { every_unpicking, loops_match }
+import ./measuring { check_dangling_end, loops_match, loose_length, thread_in_trousers }
+import ./samples { every_unpicking }
 import ./visit { Step, Visit, open_after }
 
 with test_tabs

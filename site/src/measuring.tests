@@ -69,6 +69,19 @@ pub fn is_within_bound(lost: F64, laid: F64, used: Int) -> Bool {
   (lost - laid).abs() <= F64(used) / 100.0 + 6.0
 }
 
+// A stitch's cost is rounded to a millimetre, which takes most of the bound.
+pub fn stitches_match(measured: F64, laid: Int) -> Bool {
+  (measured - F64(laid)).abs() <= 0.008 * F64(laid) + 5.5
+}
+
+// Loops are only off by the rounding of their coordinates. Whole rows get just the rate, since any
+// number of them add up, and the one that's unravelling gets half a millimetre more.
+pub const loops_rate = 0.002
+
+pub fn loops_match(measured: F64, length: Int) -> Bool {
+  (measured - F64(length)).abs() <= loops_rate * F64(length) + 0.5
+}
+
 // The points of a path whose commands all take an x and a y, or the one point of a translation.
 pub fn points(tab: BrowserTab, selector: Str, attribute: Str) -> List<Point> {
   numbers(tab, selector, attribute).chunks(2).map(pair => point(pair[0], pair[1]))

@@ -2,8 +2,9 @@
 import test_tabs { BrowserTab, css, open_tab, wait }
 import ./app { check_focus }
 import ./measuring { evening_slider, heard, numbers, position_of, thread_in_trousers }
+import ./samples { ann, ann_briefly, gran, tom }
 import ./visit { open_thanking, stitch_in, thank }
-import ./wording { Wording, ann, ann_briefly, gran, tom }
+import ./wording { Wording }
 
 with test_tabs
 

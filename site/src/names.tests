@@ -1,9 +1,9 @@
 import test_tabs { BrowserTab, css, wait }
 import ./geometry { Point, point }
-import ./guests { every_placing, seated }
 import ./measuring { numbers, points }
+import ./samples { ann_briefly, every_placing, gran, nearly_12_m, seated, tom }
 import ./visit { open_thanking }
-import ./wording { Wording, ann_briefly, gran, nearly_12_m, tom }
+import ./wording { Wording }
 
 test "names stay put where there's room, and otherwise make way" {
   wishes = [(20, 50), (150, 50), (300, 50), (301, 50), (302, 50)]

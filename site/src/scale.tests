@@ -3,22 +3,10 @@
 // gets a share of that bound. Moments are whole millimetres, so all of them can be tried.
 import ./knitting { Row }
 import ./lettering { Lettering, hand }
-import ./measuring { length_of }
-import ./speech { Topic, draft, spoken }
+import ./measuring { length_of, loops_match, loops_rate, stitches_match }
+import ./samples { every_pattern, every_unpicking }
+import ./speech { draft, spoken }
 import ./trousers { Trousers, drainpipes, fewest_rows, flares, most_rows }
-
-// A stitch's cost is rounded to a millimetre, which takes most of the bound.
-pub fn stitches_match(measured: F64, laid: Int) -> Bool {
-  (measured - F64(laid)).abs() <= 0.008 * F64(laid) + 5.5
-}
-
-// Loops are only off by the rounding of their coordinates. Whole rows get just the rate, since any
-// number of them add up, and the one that's unravelling gets half a millimetre more.
-const loops_rate = 0.002
-
-pub fn loops_match(measured: F64, length: Int) -> Bool {
-  (measured - F64(length)).abs() <= loops_rate * F64(length) + 0.5
-}
 
 fn thread_in_row(pattern: Trousers, number: Int, lost: Int) -> F64 {
   2.0 * length_of(Row(pattern, number, lost).loops())
@@ -36,24 +24,6 @@ fn expect_loops_to_match_throughout(pattern: Trousers) {
   for number, length in pattern.rows() {
     expect_row_to_lose(pattern, number, List.filled_by(length + 1, lost => lost))
   }
-}
-
-pub fn every_pattern() -> List<Trousers> {
-  var patterns = List<Trousers>()
-  for flare in drainpipes..=flares {
-    for row_count in fewest_rows..=most_rows { patterns.push(Trousers { flare, row_count }) }
-  }
-
-  patterns
-}
-
-pub fn every_unpicking() -> List<List<Topic>> {
-  var choices: List<List<Topic>> = [[]]
-  for topic in speech.his_topics {
-    if topic.can_unpick { choices += choices.map(others => others + [topic]) }
-  }
-
-  choices
 }
 
 test "the stitches measure what's laid, at every millimetre of every speech" {

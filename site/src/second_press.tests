@@ -1,14 +1,12 @@
 // When a guest is removed or moved, another guest's button can come under the finger.
 import test_tabs { BrowserTab, css, open_tab, wait }
 import ./geometry { Point, point }
-import ./guests { seated }
 import ./link { Choices, ending_for }
+import ./samples { ann_briefly, bob, seated, tom }
 import ./visit { Seat, open_thanking, thank }
-import ./wording { Wording, ann_briefly, tom }
+import ./wording { Wording }
 
 with test_tabs
-
-const bob = Wording("Bob", "I thank Bob, who parked.")
 
 fn middle_of(tab: BrowserTab, button: Str) -> Point {
   box = tab.bounding_box(button)

@@ -1,7 +1,8 @@
 import test_tabs { css, open_tab, wait }
 import ./measuring { evening_slider, thread_in_words }
+import ./samples { ann, gran, nearly_12_m, tom }
 import ./visit { open_thanking }
-import ./wording { Wording, ann, gran, nearly_12_m, tom }
+import ./wording { Wording }
 
 with test_tabs
 

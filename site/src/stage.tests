@@ -2,8 +2,8 @@
 // these tests measure them on the screen.
 import test_tabs { BoundingBox, BrowserTab, css, open_tab }
 import ./measuring { evening_slider, open_mid_speech, points }
+import ./samples { ann, gran, tom }
 import ./visit { thank }
-import ./wording { ann, gran, tom }
 
 with test_tabs
 

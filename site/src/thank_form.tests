@@ -1,8 +1,7 @@
 import test_tabs { BrowserTab, css, open_tab, role, wait }
-import ./measuring { evening_slider, heard, thread_in, thread_in_trousers }
-import ./scale { loops_match }
+import ./measuring { evening_slider, heard, loops_match, thread_in, thread_in_trousers }
+import ./samples { ann, ann_briefly, gran, nearly_12_m, tom }
 import ./visit { open_after, open_thanking, stitch_in, thank }
-import ./wording { ann, ann_briefly, gran, nearly_12_m, tom }
 
 with test_tabs
 

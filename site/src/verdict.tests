@@ -1,8 +1,9 @@
 import test_tabs { BrowserTab, css, open_tab, role }
 import ./measuring { evening_slider, numbers }
-import ./visit { Step, Visit, open_after, open_thanking }
-import ./wording { Wording, nearly_12_m }
+import ./samples { nearly_12_m }
 import ./speech
+import ./visit { Step, Visit, open_after, open_thanking }
+import ./wording { Wording }
 
 with test_tabs
 

@@ -3,6 +3,7 @@
 import test_tabs { BrowserTab, open_tab, wait }
 import ./lettering { Lettering }
 import ./measuring { evening_slider }
+import ./samples
 import ./speech { Ramble, Topic, Word, draft }
 import ./trousers { Flare, RowCount, Trousers }
 import ./wording { Wording }
@@ -32,9 +33,9 @@ pub type Alteration = reword(Sample) | remove | snip | earlier | later
 pub type Sample = ann | ann_briefly | wife | zoe | dot
 
 table written(sample: Sample) -> Wording {
-  :ann         => wording.ann
-  :ann_briefly => wording.ann_briefly
-  :wife        => Wording("Wife", wording.nearly_12_m)
+  :ann         => samples.ann
+  :ann_briefly => samples.ann_briefly
+  :wife        => Wording("Wife", samples.nearly_12_m)
   :zoe         => Wording("Zoë", "Zoë O'Neill-Díaz, for 25 years!")
   :dot         => Wording("Dot", ".")
 }

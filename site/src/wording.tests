@@ -1,12 +1,4 @@
-pub const ann_briefly = Wording("Ann", "I thank Ann, who drove me here.")
-pub const ann = Wording("Ann", "I thank Ann, who drove me here and is waiting in the car.")
-pub const tom = Wording("Tom", "Tom lent me the tailcoat, and would like it back by ten.")
-
-pub const gran =
-  Wording("Gran", "Gran taught my mother to knit, so all of this is really her fault.")
-
-pub const nearly_12_m = "My wife heard this speech forty times, and laughed at it once. "
-  + "That was the first night, when she thought it was over."
+import ./samples { ann, ann_briefly, gran, nearly_12_m, tom }
 
 test tidy {
   "  Zoë   O’Neill-Díaz, for 25 years!  " => "Zoë O'Neill-Díaz, for 25 years!"
