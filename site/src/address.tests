@@ -1,20 +1,20 @@
 import test_tabs { BrowserTab, css, open_tab, wait }
+import ./controls { evening_slider, open_thanking, setting_sliders, thank }
 import ./link { forged }
-import ./measuring { evening_slider, heard, loops_match, thread_in_trousers }
+import ./measuring { heard, loops_match, thread_in_trousers }
 import ./samples { ann, gran, seated, tom }
-import ./visit { open_after, open_thanking, thank }
+import ./visit { open_after }
 import ./wording { Wording }
 
 with test_tabs
 
 const notice = "That link has come unravelled."
-const sliders: List<Text> = ["Width of the legs", "Fineness of the knit", "How much he rambles"]
 
 fn write_speech() -> BrowserTab {
   tab = open_thanking([ann, tom, gran])
   tab.click("Unpick the agent")
   tab.click("Unpick Tom")
-  for i, value in ["4", "35", "3"] { tab.type(sliders[i], value) }
+  for i, value in ["4", "35", "3"] { tab.type(setting_sliders[i], value) }
   tab
 }
 
@@ -44,7 +44,7 @@ test "a copied link opens the same speech at his ankle, and so does a reload" {
   )
   wait(1s)
   expect shown(tab) == at_start
-  expect sliders.map(slider => tab.value(slider)) == ["4", "35", "3"]
+  expect setting_sliders.map(slider => tab.value(slider)) == ["4", "35", "3"]
   expect tab.value(evening_slider) == "0"
   expect tab.is_visible("Restore the agent") and tab.is_visible("Restore Tom")
   tab.type(evening_slider, "400")
@@ -89,7 +89,7 @@ test "a link that's damaged or would be refused opens the usual speech, with a n
   ] {
     tab = open_tab(address)
     expect tab.is_visible(notice) and heard(tab) == usual
-    expect sliders.map(slider => tab.value(slider)) == ["2", "32", "7"]
+    expect setting_sliders.map(slider => tab.value(slider)) == ["2", "32", "7"]
   }
 }
 
@@ -113,9 +113,9 @@ test "changes add no steps to Back, and undoing them gives the plain address" {
   tab = open_tab("/?earlier")
   tab.visit("/")
   thank(tab, ann)
-  tab.type(sliders[0], "9")
+  tab.type("Width of the legs", "9")
   expect tab.address().contains("legs=9")
-  tab.type(sliders[0], "2")
+  tab.type("Width of the legs", "2")
   tab.click("Remove Ann")
   expect tab.address() == "/"
   tab.back()
@@ -143,7 +143,7 @@ test "the notice is in sight at once, and no slider moves when it goes" {
   tab.resize(each(320, 700, 1280), 700)
   (box, sliders_box) = (tab.bounding_box(css("[role=alert]")), tab.bounding_box(css(".settings")))
   expect 0.0 < box.y and box.y + box.height < sliders_box.y
-  tab.type(sliders[0], "3")
+  tab.type("Width of the legs", "3")
   expect tab.bounding_box(css(".settings")) == sliders_box
 }
 

@@ -1,10 +1,11 @@
 // After each step of a visit, the drawing is read back and compared with the model in visit.tests.
 import test_tabs { BrowserTab, css, open_tab, role, wait }
+import ./controls { evening_slider }
 import ./geometry { Point, point }
 import ./man { check_undershorts }
 import ./measuring {
-  check_dangling_end, dashes_of, end_of, evening_slider, loops_match, numbers, points, position_of,
-  stitches_match, thread_in, thread_in_trousers, thread_in_words, widest_gap,
+  check_dangling_end, dashes_of, end_of, loops_match, numbers, points, position_of, stitches_match,
+  thread_in, thread_in_trousers, thread_in_words, widest_gap,
 }
 import ./speech { Topic }
 import ./thread { in_words }

@@ -1,7 +1,7 @@
 import test_tabs { BrowserTab, css, open_tab, role, wait }
-import ./measuring { evening_slider, is_within_bound, thread_in_trousers, thread_in_words }
+import ./controls { evening_slider, open_thanking, setting_sliders }
+import ./measuring { is_within_bound, thread_in_trousers, thread_in_words }
 import ./samples { ann }
-import ./visit { open_thanking }
 
 with test_tabs
 
@@ -14,7 +14,7 @@ test "the page opens at his ankle, and waits there" {
   tab = open_tab("/")
   tab.resize(1280, 800)
   wait(2s)
-  expect controls[..3].map(slider => tab.value(slider)) == ["2", "32", "7"]
+  expect setting_sliders.map(slider => tab.value(slider)) == ["2", "32", "7"]
   expect tab.value(evening_slider) == "0"
   expect tab.texts(css(".account b")) == ["0 cm", "0 cm"]
   expect tab.is_visible(role(:img, "A man in a tailcoat at a lectern, with his hems at his ankles"))
@@ -128,10 +128,7 @@ test "nothing that someone does at random breaks it" {
   open_tab("/").run_random_steps(40)
 }
 
-const controls: List<Text> = [
-  "Width of the legs",
-  "Fineness of the knit",
-  "How much he rambles",
+const tab_order = setting_sliders + [
   "Unpick the committee",
   "Unpick the agent",
   "Unpick the rivals",
@@ -157,12 +154,12 @@ test "Tab reaches every control, forward and back, and the one with the focus is
   (width, height) = each((320, 640), (390, 700), (320, 256), (640, 400), (844, 390), (1280, 400))
   tab = open_tab("/")
   tab.resize(width, height)
-  for control in controls {
+  for control in tab_order {
     tab.press("tab")
     check_focus(tab, control, height)
   }
 
-  for control in reverse controls[..controls.size - 1] {
+  for control in reverse tab_order[..tab_order.size - 1] {
     tab.press("shift+tab")
     check_focus(tab, control, height)
   }

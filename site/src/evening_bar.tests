@@ -1,5 +1,5 @@
 import test_tabs { BrowserTab, css, open_tab, wait }
-import ./measuring { evening_slider, open_mid_speech }
+import ./controls { evening_slider, open_mid_speech }
 
 with test_tabs
 

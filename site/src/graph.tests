@@ -1,7 +1,7 @@
 import test_tabs { BrowserTab, css, open_tab }
-import ./measuring { dashes_of, evening_slider, numbers, open_mid_speech, points, widest_gap }
+import ./controls { evening_slider, open_mid_speech, open_thanking, unpick_all_five }
+import ./measuring { dashes_of, numbers, points, widest_gap }
 import ./samples { nearly_12_m }
-import ./visit { open_thanking }
 import ./wording { Wording }
 
 with test_tabs
@@ -155,7 +155,7 @@ test "in a short speech, the stitched line still reaches the marker" {
   tab = open_tab("/")
   tab.type("Width of the legs", "10")
   tab.type("How much he rambles", "0")
-  for who in ["committee", "agent", "rivals", "teacher", "cat"] { tab.click("Unpick the {who}") }
+  unpick_all_five(tab)
   tab.type(evening_slider, "75")
 
   // He's into his fifth word, and still on the first row.

@@ -1,6 +1,7 @@
 import test_tabs { BrowserTab, css, open_tab }
+import ./controls { evening_slider }
 import ./geometry { Point, point }
-import ./measuring { attribute_of, evening_slider, numbers, numbers_in }
+import ./measuring { attribute_of, numbers, numbers_in }
 
 with test_tabs
 

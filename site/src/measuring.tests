@@ -1,15 +1,6 @@
 // Helpers that read the drawing back, as someone with a ruler would.
-import test_tabs { BrowserTab, css, open_tab }
+import test_tabs { BrowserTab, css }
 import ./geometry { Point, point }
-
-pub const evening_slider = "Drag through the evening"
-
-// Opens the page and goes 10.891 m in, where his hems are on his shins.
-pub fn open_mid_speech() -> BrowserTab {
-  tab = open_tab("/")
-  tab.type(evening_slider, "109")
-  tab
-}
 
 // The speech as a screen reader has it.
 pub fn heard(tab: BrowserTab) -> Text { attribute_of(tab, ".speech > svg", "aria-label") }

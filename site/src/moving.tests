@@ -1,9 +1,9 @@
 // A visitor moves their paragraphs with Earlier and Later.
-import test_tabs { BrowserTab, css, open_tab, wait }
+import test_tabs { BrowserTab, css, open_tab }
 import ./app { check_focus }
-import ./measuring { evening_slider, heard, numbers, position_of, thread_in_trousers }
+import ./controls { evening_slider, open_thanking, stitch_in, thank, wait_for_other_guests_buttons }
+import ./measuring { heard, numbers, position_of, thread_in_trousers }
 import ./samples { ann, ann_briefly, gran, tom }
-import ./visit { open_thanking, stitch_in, thank }
 import ./wording { Wording }
 
 with test_tabs
@@ -106,10 +106,10 @@ test "places are kept as guests are reworded, added and removed, and Tab follows
 
   thank(tab, tom)
   expect names_on_graph(tab).ends_with("agent Ann rivals teacher cat Tom mother")
-  wait(1s)
+  wait_for_other_guests_buttons()
   tab.click("Move Tom earlier")
   check_verdict(tab, "back", "17.3 m")
-  wait(1s)
+  wait_for_other_guests_buttons()
   tab.click("Remove Ann")
   expect names_on_graph(tab).ends_with("agent rivals teacher Tom cat mother")
   check_verdict(tab, "there", "11.8 m")
@@ -145,7 +145,7 @@ test "wherever guests are, their buttons are beside them, and cover nothing" {
   three = [ann_briefly, tom, each(gran, Wording("Gran", "Joy"))]
   tab = open_thanking(three)
   tab.click("Move Ann later")
-  wait(1s)
+  wait_for_other_guests_buttons()
   for _ in 0..each(3, 7) { tab.click("Move Gran earlier") }
   for width in [320, 899, 900, 1280] {
     tab.resize(width, 800)

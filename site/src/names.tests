@@ -1,8 +1,8 @@
-import test_tabs { BrowserTab, css, wait }
+import test_tabs { BrowserTab, css }
+import ./controls { evening_slider, open_thanking, unpick_all_five, wait_for_other_guests_buttons }
 import ./geometry { Point, point }
 import ./measuring { numbers, points }
 import ./samples { ann_briefly, every_placing, gran, nearly_12_m, seated, tom }
-import ./visit { open_thanking }
 import ./wording { Wording }
 
 test "names stay put where there's room, and otherwise make way" {
@@ -76,7 +76,7 @@ test "the widest names aren't cut off, even on the shortest band at the far left
   name = each("W", "m", "O", "0").repeat(12)
   tab = open_thanking([Wording(name, "."), Wording("Al", nearly_12_m), Wording("Bo", nearly_12_m)])
   check_names(tab, 10)
-  for who in ["committee", "agent", "rivals", "teacher", "cat"] { tab.click("Unpick the {who}") }
+  unpick_all_five(tab)
   check_names(tab, 5)
 }
 
@@ -84,7 +84,7 @@ test "all ten names can be read once guests have moved" with test_tabs {
   set_time_limit(120s)
   tab = open_thanking([ann_briefly, tom, gran])
   tab.click("Move Ann later")
-  wait(1s)
+  wait_for_other_guests_buttons()
   for _ in 0..3 { tab.click("Move Gran earlier") }
   check_names(tab, 10)
 }
@@ -113,7 +113,7 @@ test "on a phone, the needle still finds the knot when a name has lengthened the
     with test_tabs {
   set_time_limit(120s)
   tab = open_thanking([Wording("W".repeat(12), nearly_12_m)])
-  tab.type(measuring.evening_slider, "400")
+  tab.type(evening_slider, "400")
   tab.resize(320, 700)
   (needle, knot) = (tab.bounding_box(css(".needle")), tab.bounding_box(css(".speech .bead")))
   expect knot.x < needle.x < knot.x + knot.width

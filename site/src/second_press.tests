@@ -1,9 +1,10 @@
 // When a guest is removed or moved, another guest's button can come under the finger.
 import test_tabs { BrowserTab, css, open_tab, wait }
+import ./controls { open_thanking, thank }
 import ./geometry { Point, point }
 import ./link { Choices, ending_for }
 import ./samples { ann_briefly, bob, seated, tom }
-import ./visit { Seat, open_thanking, thank }
+import ./visit { Seat }
 import ./wording { Wording }
 
 with test_tabs

@@ -1,10 +1,10 @@
 import test_tabs { BrowserTab, css, open_tab, wait }
-import ./measuring { evening_slider, open_mid_speech }
+import ./controls { evening_slider, open_mid_speech, setting_sliders }
 
 with test_tabs
 
 const legs = "Width of the legs"
-const sliders: List<Text> = [legs, "Fineness of the knit", "How much he rambles", evening_slider]
+const sliders = setting_sliders + [evening_slider]
 
 test "on a phone, a swipe up from each slider only scrolls, and a tap or a slide still moves one" {
   set_time_limit(120s)

@@ -1,7 +1,7 @@
-import test_tabs { css, open_tab, wait }
-import ./measuring { evening_slider, thread_in_words }
+import test_tabs { css, open_tab }
+import ./controls { evening_slider, open_thanking, unpick_all_five, wait_for_other_guests_buttons }
+import ./measuring { thread_in_words }
 import ./samples { ann, gran, nearly_12_m, tom }
-import ./visit { open_thanking }
 import ./wording { Wording }
 
 with test_tabs
@@ -34,7 +34,7 @@ test "unpicking leaves holes, and restoring puts everything back" {
 test "thread that's unpicked goes back into the trousers" {
   tab = open_tab("/")
   tab.type(evening_slider, "390")
-  for who in ["committee", "agent", "rivals", "teacher", "cat"] { tab.click("Unpick the {who}") }
+  unpick_all_five(tab)
 
   // That leaves 4.244 m of greeting, and 8.520 m for his mother. Neither has scissors.
   expect tab.texts(css(".account b")) == ["12.7 m", "12.7 m"]
@@ -83,7 +83,7 @@ test "with guests, no button covers a word, his mother or another button" {
   if each(false, true) {
     for name in ["Ms", "Wife", "Al"] {
       tab.click("Move {name} earlier")
-      wait(1s)
+      wait_for_other_guests_buttons()
     }
   }
 

@@ -1,9 +1,9 @@
 // The man, the graph and the speech are separate drawings, which only the style sheets line up. So
 // these tests measure them on the screen.
 import test_tabs { BoundingBox, BrowserTab, css, open_tab }
-import ./measuring { evening_slider, open_mid_speech, points }
+import ./controls { evening_slider, open_mid_speech, thank }
+import ./measuring { points }
 import ./samples { ann, gran, tom }
-import ./visit { thank }
 
 with test_tabs
 

@@ -1,7 +1,10 @@
-import test_tabs { BrowserTab, css, open_tab, role, wait }
-import ./measuring { evening_slider, heard, loops_match, thread_in, thread_in_trousers }
+import test_tabs { BrowserTab, css, open_tab, role }
+import ./controls {
+  evening_slider, open_thanking, stitch_in, thank, unpick_all_five, wait_for_other_guests_buttons,
+}
+import ./measuring { heard, loops_match, thread_in, thread_in_trousers }
 import ./samples { ann, ann_briefly, gran, nearly_12_m, tom }
-import ./visit { open_after, open_thanking, stitch_in, thank }
+import ./visit { open_after }
 
 with test_tabs
 
@@ -41,7 +44,7 @@ test "with three, even unpicked, the button is disabled and the page says why" {
 
 test "with all five of his own unpicked, rambling less helps only once he's born at dawn" {
   tab = open_thanking([ann, tom, gran])
-  for who in ["committee", "agent", "rivals", "teacher", "cat"] { tab.click("Unpick the {who}") }
+  unpick_all_five(tab)
   tab.type("Width of the legs", "0")
   tab.type("Fineness of the knit", "24")
   tab.type("How much he rambles", "6")
@@ -133,7 +136,7 @@ test "a guest who's added again goes last, and one who's reworded stays put, and
   thank(tab, tom)
   expect tab.texts(css(".band text"))[5..] == ["cat", "Ann", "Gran", "Tom", "mother"]
 
-  wait(1s)
+  wait_for_other_guests_buttons()
   tab.click("Unpick Gran")
   tab.click("Reword Gran")
   stitch_in(tab, "Nan", "Hi, Nan.")

@@ -1,8 +1,9 @@
 import test_tabs { BrowserTab, css, open_tab, role }
-import ./measuring { evening_slider, numbers }
+import ./controls { evening_slider, open_thanking }
+import ./measuring { numbers }
 import ./samples { nearly_12_m }
 import ./speech
-import ./visit { Step, Visit, open_after, open_thanking }
+import ./visit { Step, Visit, open_after }
 import ./wording { Wording }
 
 with test_tabs

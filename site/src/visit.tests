@@ -1,8 +1,9 @@
-// A plain model of a visit to the page. It shares the draft, the cost of a word and the length of a
-// row with the page, since scale.tests measures those, and works out all the rest for itself.
-import test_tabs { BrowserTab, open_tab, wait }
+// A plain model of a visit, which takes each step together with the page. It shares the draft, the
+// cost of a word and the length of a row with the page, since scale.tests measures those, and works
+// out all the rest for itself.
+import test_tabs { BrowserTab, open_tab }
+import ./controls { evening_slider, paste_in, thank, wait_for_other_guests_buttons }
 import ./lettering { Lettering }
-import ./measuring { evening_slider }
 import ./samples
 import ./speech { Ramble, Topic, Word, draft }
 import ./trousers { Flare, RowCount, Trousers }
@@ -60,31 +61,6 @@ pub data Visit {
   place: Int? = 0,
 }
 
-// Fills in the form that's open, and sends it.
-pub fn stitch_in(tab: BrowserTab, name: Str, text: Str) {
-  tab.type("Who", name)
-  tab.type("What he says", text)
-  tab.click("Stitch it in")
-}
-
-// Pasting is much quicker than typing.
-fn paste_in(tab: BrowserTab, wording: Wording) {
-  tab.paste("Who", wording.name)
-  tab.paste("What he says", wording.text)
-  tab.click("Stitch it in")
-}
-
-pub fn thank(tab: BrowserTab, wording: Wording) {
-  tab.click("Thank someone")
-  paste_in(tab, wording)
-}
-
-pub fn open_thanking(wordings: [Wording]) -> BrowserTab {
-  tab = open_tab("/")
-  for wording in wordings { thank(tab, wording) }
-  tab
-}
-
 // Takes a step both on the page and in the model.
 pub fn Visit.take_step(edit self, tab: BrowserTab, step: Step) {
   match step {
@@ -135,8 +111,7 @@ fn Visit.set_guests(edit self, guests: [Thanks], take order: List<Text>) {
 fn Visit.has_guest(self, name: Str) -> Bool { @guests.any(guest => guest.name == name) }
 
 fn Visit.alter(edit self, tab: BrowserTab, seat: Int, how: Alteration) {
-  // Another guest may have just been removed or moved.
-  wait(1s)
+  wait_for_other_guests_buttons()
   Thanks { name, is_unpicked, .. } = @guests[seat]
   match how {
     :reword(sample) => {
