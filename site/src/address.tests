@@ -1,7 +1,8 @@
 import test_tabs { BrowserTab, css, open_tab, wait }
 import ./controls { evening_slider, open_thanking, setting_sliders, thank }
 import ./link { forged }
-import ./measuring { heard, loops_match, thread_in_trousers }
+import ./measuring { loops_match, thread_in_trousers }
+import ./reading { check_gives_out, heard, names_on_graph }
 import ./samples { ann, gran, seated, tom }
 import ./visit { open_after }
 import ./wording { Wording }
@@ -57,8 +58,8 @@ const anns_link =
 test "a link that was sent before guests could move opens as it did" {
   tab = open_tab(anns_link)
   expect not tab.is_visible(notice)
-  expect tab.texts(css(".band text"))[5..] == ["cat", "Ann", "mother"]
-  expect tab.texts(css(".verdict strong")) == ["The thread gives out at “drove”, 9.4 m short."]
+  expect names_on_graph(tab)[5..] == ["cat", "Ann", "mother"]
+  check_gives_out(tab, "drove", "9.4 m")
   expect press_copy(tab) == anns_link
 }
 

@@ -1,11 +1,14 @@
 // After each step of a visit, the drawing is read back and compared with the model in visit.tests.
-import test_tabs { BrowserTab, css, open_tab, role, wait }
+import test_tabs { BrowserTab, css, open_tab, wait }
 import ./controls { evening_slider }
 import ./geometry { Point, point }
 import ./man { check_undershorts }
 import ./measuring {
   check_dangling_end, dashes_of, end_of, loops_match, numbers, points, position_of, stitches_match,
   thread_in, thread_in_trousers, thread_in_words, widest_gap,
+}
+import ./reading {
+  check_gives_out, headline, heard, is_described_with, names_on_graph, position_in_speech, used,
 }
 import ./speech { Topic }
 import ./thread { in_words }
@@ -62,8 +65,7 @@ fn check_knot(tab: BrowserTab, visit: Visit) {
 
   (finished, along) = count_off(visit.costs(), visit.rows().sum())
   last = visit.words()[finished]
-  expect tab.texts(css(".verdict strong"))
-    == ["The thread gives out at “{last.bare()}”, {in_words(-spare)} short."]
+  check_gives_out(tab, last.bare(), in_words(-spare))
   how_near = if last.topic == :mother { "So near." } else { "He never gets to her." }
   expect tab.texts(css(".verdict p")) == ["{how_near} {visit.advice()}"]
 
@@ -180,7 +182,7 @@ fn check_bands(tab: BrowserTab, visit: Visit) {
   units_per_mm = 282.0 / F64(costs.sum())
   guests = visit.guests.filter(guest => not guest.is_unpicked).map(guest => guest.name)
   expect tab.count(css(".band")) == 7 - visit.unpicked.size + guests.size
-  expect tab.texts(css(".band text"))
+  expect names_on_graph(tab)
     == visit.order.filter(name => guests.has(name) or words.any(word => word.topic.name == name))
   for topic in Topic.all {
     first = words.find_where(word => word.topic == topic) else continue
@@ -238,10 +240,10 @@ const hems_from_height: List<(Int, Text)> = [
 // Someone who can't see the page is told about the same moment.
 fn check_descriptions(tab: BrowserTab, visit: Visit) {
   words = visit.words().map(word => word.text)
-  expect tab.attribute(css(".speech > svg"), "aria-label") == words.join(" ")
+  expect heard(tab) == words.join(" ")
 
   (done, _) = count_off(visit.costs(), visit.said())
-  expect tab.attribute(evening_slider, "aria-valuetext") == match words.get(done) {
+  expect position_in_speech(tab) == match words.get(done) {
     some(word) => "Word {done + 1} of {words.size}: {word}"
     none => "The end of the speech"
   }
@@ -249,13 +251,13 @@ fn check_descriptions(tab: BrowserTab, visit: Visit) {
   height = (3.0 * (ankles.y - marker(tab).y)).round()
   hems = hems_from_height.last_where(entry => F64(entry.0) <= height) else panic("it's underground")
   left = visit.rows().sum() - visit.said()
-  heard = if 0 < left <= 3000 { "a scrap of trousers above his undershorts" } else { hems.1 }
-  expect tab.is_visible(role(:img, "A man in a tailcoat at a lectern, with {heard}"))
+  wearing = if 0 < left <= 3000 { "a scrap of trousers above his undershorts" } else { hems.1 }
+  expect is_described_with(tab, wearing)
 }
 
 fn check_thread(tab: BrowserTab, visit: Visit) {
   said = visit.said()
-  expect tab.texts(css(".account b")) == [in_words(said), in_words(said)]
+  expect used(tab) == in_words(said)
   expect tab.value(evening_slider) == "{visit.notch()}"
   expect stitches_match(thread_in_words(tab), said)
   expect loops_match(thread_in_trousers(tab), visit.rows().sum() - said)
@@ -291,7 +293,7 @@ fn check_visit(steps: [Step]) -> BrowserTab {
 
 test "without the rivals he still falls short, and the knot and the needle are on “this”" {
   tab = check_visit([:snip(:rivals), :drag(400)])
-  expect tab.texts(css(".verdict strong")) == ["The thread gives out at “this”, 1.6 m short."]
+  check_gives_out(tab, "this", "1.6 m")
   expect position_of(tab, ".underline") == position_of(tab, "[data-word=this]:not(.done)")
 }
 
@@ -309,7 +311,7 @@ test "when the thread ends with a word, the knot is at the start of the next" {
 
 test "when the thread ends with the speech, there's no knot" {
   tab = check_visit([:ramble(2), :widen(0), :knit(33), :drag(400)])
-  expect tab.texts(css(".verdict strong")) == ["The thread lasts, to the very last stitch."]
+  expect headline(tab) == "The thread lasts, to the very last stitch."
 }
 
 test "in every knit, the graph is level with his hems" {

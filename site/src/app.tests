@@ -1,6 +1,7 @@
-import test_tabs { BrowserTab, css, open_tab, role, wait }
+import test_tabs { css, open_tab, role, wait }
 import ./controls { evening_slider, open_thanking, setting_sliders }
 import ./measuring { is_within_bound, thread_in_trousers, thread_in_words }
+import ./reading { check_focus, is_described_with, used }
 import ./samples { ann }
 
 with test_tabs
@@ -16,20 +17,20 @@ test "the page opens at his ankle, and waits there" {
   wait(2s)
   expect setting_sliders.map(slider => tab.value(slider)) == ["2", "32", "7"]
   expect tab.value(evening_slider) == "0"
-  expect tab.texts(css(".account b")) == ["0 cm", "0 cm"]
-  expect tab.is_visible(role(:img, "A man in a tailcoat at a lectern, with his hems at his ankles"))
+  expect used(tab) == "0 cm"
+  expect is_described_with(tab, "his hems at his ankles")
   expect tab.is_visible("Let him speak")
 }
 
 test "dragging through the evening stitches as much as the account says" {
   tab = open_tab("/")
   tab.type(evening_slider, "0")
-  expect tab.texts(css(".account b")) == ["0 cm", "0 cm"]
+  expect used(tab) == "0 cm"
   expect thread_in_words(tab) == 0.0
 
   // The trousers start with just under 40 m.
   tab.type(evening_slider, "200")
-  expect tab.texts(css(".account b")) == ["19.9 m", "19.9 m"]
+  expect used(tab) == "19.9 m"
   expect (thread_in_words(tab) - 19_980.0).abs() < 200.0
 }
 
@@ -79,7 +80,7 @@ test "he keeps his undershorts all evening, and his dignity at the end" {
   ] {
     tab.type(evening_slider, notch)
     expect tab.attribute(css(".man"), "data-mood") == mood
-    expect tab.is_visible(role(:img, "A man in a tailcoat at a lectern, with {hems}"))
+    expect is_described_with(tab, hems)
     expect tab.is_visible(css(".undershorts"))
   }
 
@@ -139,15 +140,6 @@ const tab_order = setting_sliders + [
   "Let him speak",
   evening_slider,
 ]
-
-pub fn check_focus(tab: BrowserTab, control: Str, window_height: Int) {
-  expect tab.is_focused(control)
-  box = tab.bounding_box(css(":focus"))
-  expect box.y >= 0.0 and box.y + box.height <= F64(window_height)
-  for label in tab.bounding_boxes(css(".verdict, .bar:not(:focus-within)")) {
-    expect not label.overlaps(box)
-  }
-}
 
 test "Tab reaches every control, forward and back, and the one with the focus is in sight" {
   set_time_limit(120s)

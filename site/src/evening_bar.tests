@@ -1,5 +1,6 @@
 import test_tabs { BrowserTab, css, open_tab, wait }
 import ./controls { evening_slider, open_mid_speech }
+import ./reading { position_in_speech }
 
 with test_tabs
 
@@ -62,7 +63,7 @@ test "he waits while the tab is hidden" {
 test "a change of trousers keeps his place in the speech" {
   tab = open_mid_speech()
   tab.type("Width of the legs", "10")
-  expect tab.attribute(evening_slider, "aria-valuetext") == "Word 22 of 91: subcommittee,"
+  expect position_in_speech(tab) == "Word 22 of 91: subcommittee,"
 }
 
 test "dragging to the end finishes a speech that has only 26 mm to go" {

@@ -1,6 +1,7 @@
 import test_tabs { BrowserTab, css, open_tab }
 import ./controls { evening_slider, open_mid_speech, open_thanking, unpick_all_five }
 import ./measuring { dashes_of, numbers, points, widest_gap }
+import ./reading { used }
 import ./samples { nearly_12_m }
 import ./wording { Wording }
 
@@ -15,8 +16,6 @@ fn ends_at(tab: BrowserTab, selector: Str, x: F64, y: F64) -> Bool {
   line = numbers(tab, selector, "d")
   is_close(line[line.size - 2], x) and is_close(line[line.size - 1], y)
 }
-
-fn account(tab: BrowserTab) -> Text { tab.texts(css(".account b"))[0] }
 
 test "the man, the graph and the speech show the same moment" {
   tab = open_mid_speech()
@@ -74,15 +73,15 @@ test "a row at the shin is about half of one at the thigh, until the legs are fl
 test "dragging along the graph moves the evening, as far as the knot, until it's let go" {
   tab = open_mid_speech()
   tab.point_at(css(".graph"), 185.0, 400.0)
-  expect account(tab) == "10.8 m"
+  expect used(tab) == "10.8 m"
   tab.pointer_down()
-  expect account(tab) == "23.1 m"
+  expect used(tab) == "23.1 m"
   tab.point_at(css(".graph"), 500.0, 400.0)
-  expect account(tab) == "39.9 m" and tab.value(evening_slider) == "400"
+  expect used(tab) == "39.9 m" and tab.value(evening_slider) == "400"
   tab.point_at(css(".graph"), 5.0, 400.0)
   tab.pointer_up()
   tab.point_at(css(".graph"), 185.0, 400.0)
-  expect account(tab) == "0 cm"
+  expect used(tab) == "0 cm"
 }
 
 test "a finger that scrolls past the graph leaves the evening alone, and one that slides moves it" {
@@ -91,13 +90,13 @@ test "a finger that scrolls past the graph leaves the evening alone, and one tha
   tab.finger_down(css(".graph"), 185.0, 500.0)
   tab.finger_move(css(".graph"), 185.0, 400.0)
   tab.finger_up()
-  expect account(tab) == "10.8 m"
+  expect used(tab) == "10.8 m"
 
   tab.finger_down(css(".graph"), 185.0, 500.0)
   tab.finger_move(css(".graph"), 330.0, 500.0)
   tab.cancel_touch()
   tab.point_at(css(".graph"), 100.0, 500.0)
-  expect account(tab) == "39.9 m"
+  expect used(tab) == "39.9 m"
 }
 
 test "a finger that wobbles before it scrolls leaves the evening alone" {
@@ -107,7 +106,7 @@ test "a finger that wobbles before it scrolls leaves the evening alone" {
   tab.finger_move(css(".graph"), 188.0, 500.0)
   tab.finger_move(css(".graph"), 188.0, 350.0)
   tab.finger_up()
-  expect account(tab) == "10.8 m"
+  expect used(tab) == "10.8 m"
 }
 
 type Gesture = scroll | slanting_scroll | pinch | wide_pinch | rest_two_fingers | tap | slide
@@ -141,14 +140,14 @@ test "a tap or a slide moves the evening, and no other gesture does" {
     :slide => {
       // The evening follows before the finger lifts, even if it strays upward on its way back.
       tab.finger_move(graph, 30.0, 500.0)
-      expect account(tab) == "0 cm"
+      expect used(tab) == "0 cm"
       tab.finger_move(graph, 185.0, 300.0)
-      expect account(tab) == "23.1 m"
+      expect used(tab) == "23.1 m"
     }
   }
 
   tab.finger_up()
-  expect account(tab) == if gesture is :tap | :slide { "23.1 m" } else { "10.8 m" }
+  expect used(tab) == if gesture is :tap | :slide { "23.1 m" } else { "10.8 m" }
 }
 
 test "in a short speech, the stitched line still reaches the marker" {

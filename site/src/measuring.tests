@@ -2,9 +2,6 @@
 import test_tabs { BrowserTab, css }
 import ./geometry { Point, point }
 
-// The speech as a screen reader has it.
-pub fn heard(tab: BrowserTab) -> Text { attribute_of(tab, ".speech > svg", "aria-label") }
-
 // The numbers in an attribute, such as a path or a transform.
 pub fn numbers(tab: BrowserTab, selector: Str, attribute: Str) -> List<F64> {
   numbers_in(attribute_of(tab, selector, attribute))

@@ -1,27 +1,23 @@
 // A visitor moves their paragraphs with Earlier and Later.
-import test_tabs { BrowserTab, css, open_tab }
-import ./app { check_focus }
+import test_tabs { css, open_tab }
 import ./controls { evening_slider, open_thanking, stitch_in, thank, wait_for_other_guests_buttons }
-import ./measuring { heard, numbers, position_of, thread_in_trousers }
+import ./measuring { numbers, position_of, thread_in_trousers }
+import ./reading {
+  check_buttons_cover_nothing, check_focus, check_gives_out, check_last_names, heard,
+  names_on_graph, position_in_speech, used,
+}
 import ./samples { ann, ann_briefly, gran, tom }
 import ./wording { Wording }
 
 with test_tabs
 
-fn names_on_graph(tab: BrowserTab) -> Text { tab.texts(css(".band text")).join(" ") }
-
-fn check_verdict(tab: BrowserTab, word: Str, short_by: Str) {
-  expect tab.texts(css(".verdict strong"))
-    == ["The thread gives out at “{word}”, {short_by} short."]
-}
-
 test "ahead of the cat, Ann is thanked in full, and the speech needs the same thread" {
   tab = open_thanking([ann_briefly])
-  check_verdict(tab, "drove", "9.4 m")
+  check_gives_out(tab, "drove", "9.4 m")
   tab.click("Move Ann earlier")
-  check_verdict(tab, "No", "9.4 m")
+  check_gives_out(tab, "No", "9.4 m")
   expect tab.has_text(css(".notes"), "These 98 words need 49.3 m")
-  expect names_on_graph(tab).ends_with("teacher Ann cat mother")
+  check_last_names(tab, "teacher Ann cat mother")
 
   // The plot is 282 units wide, from x = 44, and spans the 49,392 mm of the speech.
   from = numbers(tab, "[data-topic=first_guest] rect", "x")[0] - 44.0
@@ -35,22 +31,22 @@ test "ahead of the cat, Ann is thanked in full, and the speech needs the same th
   }
 
   tab.click("Move Ann later")
-  check_verdict(tab, "drove", "9.4 m")
+  check_gives_out(tab, "drove", "9.4 m")
   expect tab.value(evening_slider) == "400"
 }
 
 test "Enter takes Ann up to the greeting and back to his mother, and his hems don't move" {
   tab = open_thanking([ann_briefly])
   tab.type(evening_slider, "200")
-  expect tab.attribute(evening_slider, "aria-valuetext") == "Word 40 of 98: were"
+  expect position_in_speech(tab) == "Word 40 of 98: were"
   (before, worn) = (tab.screen(), thread_in_trousers(tab))
   tab.focus("Move Ann earlier")
   for _ in 0..5 { tab.press("enter") }
   expect heard(tab).contains("I was born at dawn. {ann_briefly.text} I thank the committee")
   expect tab.is_disabled("Move Ann earlier") and tab.is_focused("Move Ann later")
   expect thread_in_trousers(tab) == worn
-  expect tab.texts(css(".account b")) == ["19.9 m", "19.9 m"]
-  expect tab.attribute(evening_slider, "aria-valuetext") == "Word 40 of 98: of"
+  expect used(tab) == "19.9 m"
+  expect position_in_speech(tab) == "Word 40 of 98: of"
 
   for _ in 0..5 { tab.press("enter") }
   expect tab.is_disabled("Move Ann later") and tab.is_focused("Move Ann earlier")
@@ -60,40 +56,40 @@ test "Enter takes Ann up to the greeting and back to his mother, and his hems do
 test "guests pass each other, taking the focus with them, and a link keeps their order" {
   tab = open_thanking([ann_briefly, tom, gran])
   tab.click("Move Ann later")
-  expect names_on_graph(tab).ends_with("cat Tom Ann Gran mother")
+  check_last_names(tab, "cat Tom Ann Gran mother")
   expect tab.is_focused("Move Ann later")
-  check_verdict(tab, "tailcoat", "21.5 m")
+  check_gives_out(tab, "tailcoat", "21.5 m")
 
   tab.focus("Move Gran earlier")
   for _ in 0..2 { tab.press("enter") }
-  expect names_on_graph(tab).ends_with("cat Gran Tom Ann mother")
-  check_verdict(tab, "mother", "21.5 m")
+  check_last_names(tab, "cat Gran Tom Ann mother")
+  check_gives_out(tab, "mother", "21.5 m")
   expect tab.has_text(css(".verdict"), "He never gets to her.")
 
   tab.press("enter")
   for page in [tab, open_tab(tab.address(), browser: "fresh")] {
-    expect names_on_graph(page).ends_with("teacher Gran cat Tom Ann mother")
-    check_verdict(page, "loose", "21.5 m")
+    check_last_names(page, "teacher Gran cat Tom Ann mother")
+    check_gives_out(page, "loose", "21.5 m")
   }
 }
 
 test "an unpicked paragraph is a neighbour like any other, and can itself be moved" {
   tab = open_thanking([ann_briefly])
   tab.click("Unpick the cat")
-  check_verdict(tab, "this", "1.5 m")
+  check_gives_out(tab, "this", "1.5 m")
   tab.click("Move Ann earlier")
-  check_verdict(tab, "this", "1.5 m")
+  check_gives_out(tab, "this", "1.5 m")
   expect position_of(tab, "[data-word='I?']").y
     < position_of(tab, "[data-word='drove']").y
     < position_of(tab, ":not(.unpicked) + .unpicked").y
 
   tab.click("Restore the cat")
-  check_verdict(tab, "No", "9.4 m")
+  check_gives_out(tab, "No", "9.4 m")
   tab.click("Unpick Ann")
   tab.click("Move Ann earlier")
-  check_verdict(tab, "mother", "6.3 m")
+  check_gives_out(tab, "mother", "6.3 m")
   tab.click("Restore Ann")
-  expect names_on_graph(tab).contains("rivals Ann teacher")
+  expect names_on_graph(tab).join(" ").contains("rivals Ann teacher")
 }
 
 test "places are kept as guests are reworded, added and removed, and Tab follows them" {
@@ -102,17 +98,17 @@ test "places are kept as guests are reworded, added and removed, and Tab follows
   tab.click("Reword Ann")
   expect tab.is_disabled("Move Ann earlier") and tab.is_disabled("Move Ann later")
   stitch_in(tab, "Ann", ann.text)
-  check_verdict(tab, "there", "11.7 m")
+  check_gives_out(tab, "there", "11.7 m")
 
   thank(tab, tom)
-  expect names_on_graph(tab).ends_with("agent Ann rivals teacher cat Tom mother")
+  check_last_names(tab, "agent Ann rivals teacher cat Tom mother")
   wait_for_other_guests_buttons()
   tab.click("Move Tom earlier")
-  check_verdict(tab, "back", "17.3 m")
+  check_gives_out(tab, "back", "17.3 m")
   wait_for_other_guests_buttons()
   tab.click("Remove Ann")
-  expect names_on_graph(tab).ends_with("agent rivals teacher Tom cat mother")
-  check_verdict(tab, "there", "11.8 m")
+  check_last_names(tab, "agent rivals teacher Tom cat mother")
+  check_gives_out(tab, "there", "11.8 m")
 
   tab.focus("Unpick the teacher")
   for next in [
@@ -149,13 +145,8 @@ test "wherever guests are, their buttons are beside them, and cover nothing" {
   for _ in 0..each(3, 7) { tab.click("Move Gran earlier") }
   for width in [320, 899, 900, 1280] {
     tab.resize(width, 800)
-    expect not tab.overflows_horizontally(css("html"))
-    buttons = tab.bounding_boxes(css(".panels button, .mother"))
+    check_buttons_cover_nothing(tab)
     words = tab.bounding_boxes(css(".word"))
-    for i, button in buttons {
-      expect not (buttons[..i] + words).any(other => other.overlaps(button))
-    }
-
     for guest in three {
       first = heard(tab).cut_text(guest.text).0.words().list().size
       next = first + guest.text.words().list().size

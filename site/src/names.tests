@@ -2,6 +2,7 @@ import test_tabs { BrowserTab, css }
 import ./controls { evening_slider, open_thanking, unpick_all_five, wait_for_other_guests_buttons }
 import ./geometry { Point, point }
 import ./measuring { numbers, points }
+import ./reading { names_on_graph }
 import ./samples { ann_briefly, every_placing, gran, nearly_12_m, seated, tom }
 import ./wording { Wording }
 
@@ -66,8 +67,7 @@ const brief_guests = [
 test "all ten names can be read, though two paragraphs are only “Hi.”" with test_tabs {
   set_time_limit(120s)
   tab = open_thanking(brief_guests)
-  expect tab.texts(css(".band text"))[5..]
-    == ["cat", "Zoë", "Uncle Walter", "Aunt Winnie", "mother"]
+  expect names_on_graph(tab)[5..] == ["cat", "Zoë", "Uncle Walter", "Aunt Winnie", "mother"]
   check_names(tab, 10)
 }
 

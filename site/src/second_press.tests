@@ -3,6 +3,7 @@ import test_tabs { BrowserTab, css, open_tab, wait }
 import ./controls { open_thanking, thank }
 import ./geometry { Point, point }
 import ./link { Choices, ending_for }
+import ./reading { check_gives_out, check_last_names, names_on_graph }
 import ./samples { ann_briefly, bob, seated, tom }
 import ./visit { Seat }
 import ./wording { Wording }
@@ -28,12 +29,6 @@ fn click_at(tab: BrowserTab, spot: Point) {
   tab.pointer_up()
 }
 
-fn check_speech(tab: BrowserTab, last_names: Str, word: Str, short_by: Str) {
-  expect tab.texts(css(".band text")).join(" ").ends_with("{last_names} mother")
-  expect tab.texts(css(".verdict strong"))
-    == ["The thread gives out at “{word}”, {short_by} short."]
-}
-
 test "a second tap on the spot where Ann's Remove was removes nobody, until a second has passed" {
   set_time_limit(120s)
   tab = open_tab("/")
@@ -46,10 +41,12 @@ test "a second tap on the spot where Ann's Remove was removes nobody, until a se
   gap = each(450ms, 550ms)
   wait(gap)
   tap_at(tab, spot)
-  check_speech(tab, "cat Bob Tom", "parked", "14.5 m")
+  check_last_names(tab, "cat Bob Tom mother")
+  check_gives_out(tab, "parked", "14.5 m")
   wait(1200ms - gap)
   tap_at(tab, spot)
-  check_speech(tab, "cat Tom", "tailcoat", "11.8 m")
+  check_last_names(tab, "cat Tom mother")
+  check_gives_out(tab, "tailcoat", "11.8 m")
 }
 
 test "a second click on the spot where Bob's Earlier was doesn't put him back, or take the focus" {
@@ -63,7 +60,8 @@ test "a second click on the spot where Bob's Earlier was doesn't put him back, o
   wait(700ms)
   expect middle_of(tab, "Move Ann earlier").distance_to(spot) < 1.0
   click_at(tab, spot)
-  check_speech(tab, "cat Bob Ann", "parked", "12.0 m")
+  check_last_names(tab, "cat Bob Ann mother")
+  check_gives_out(tab, "parked", "12.0 m")
   expect tab.is_focused("Move Bob earlier")
 }
 
@@ -80,7 +78,7 @@ test "Bob's own Earlier works again at once, and so does Enter" {
     wait(gap)
   }
 
-  expect tab.texts(css(".band text"))[4..] == ["teacher", "Bob", "cat", "Ann", "mother"]
+  expect names_on_graph(tab)[4..] == ["teacher", "Bob", "cat", "Ann", "mother"]
 }
 
 test "his own scissors don't wait" {

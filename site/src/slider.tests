@@ -1,5 +1,6 @@
 import test_tabs { BrowserTab, css, open_tab, wait }
 import ./controls { evening_slider, open_mid_speech, setting_sliders }
+import ./reading { check_gives_out }
 
 with test_tabs
 
@@ -22,7 +23,7 @@ test "on a phone, a swipe up from each slider only scrolls, and a tap or a slide
 
   expect tab.screen() == before and tab.address() == "/"
   expect sliders.map(slider => tab.value(slider)) == ["2", "32", "7", "0"]
-  expect tab.texts(css(".verdict strong")) == ["The thread gives out at “mother”, 6.3 m short."]
+  check_gives_out(tab, "mother", "6.3 m")
 
   thumb = tab.bounding_box(legs).width - 3.0
   tab.finger_down(legs, thumb, 13.0)

@@ -1,6 +1,7 @@
 import test_tabs { css, open_tab }
 import ./controls { evening_slider, open_thanking, unpick_all_five, wait_for_other_guests_buttons }
 import ./measuring { thread_in_words }
+import ./reading { check_buttons_cover_nothing, used }
 import ./samples { ann, gran, nearly_12_m, tom }
 import ./wording { Wording }
 
@@ -37,7 +38,7 @@ test "thread that's unpicked goes back into the trousers" {
   unpick_all_five(tab)
 
   // That leaves 4.244 m of greeting, and 8.520 m for his mother. Neither has scissors.
-  expect tab.texts(css(".account b")) == ["12.7 m", "12.7 m"]
+  expect used(tab) == "12.7 m"
   expect tab.count(css(".speech button")) == 5
 }
 
@@ -47,12 +48,7 @@ test "the scissors keep clear of each other and of the words, where each layout 
   tab.resize(each(320, 900), 800)
   for ramble in 0..=10 {
     tab.type("How much he rambles", "{ramble}")
-    buttons = tab.bounding_boxes(css(".speech button"))
-    words = tab.bounding_boxes(css(".word"))
-    for i, button in buttons {
-      expect not buttons[..i].any(other => other.overlaps(button))
-      expect not words.any(word => word.overlaps(button))
-    }
+    check_buttons_cover_nothing(tab)
   }
 }
 
@@ -90,13 +86,7 @@ test "with guests, no button covers a word, his mother or another button" {
   tab.resize(each(320, 899, 900, 1280), 800)
   for ramble in [0, 4, 10] {
     tab.type("How much he rambles", "{ramble}")
-    expect not tab.overflows_horizontally(css("html"))
-    buttons = tab.bounding_boxes(css(".panels button, .mother"))
-    words = tab.bounding_boxes(css(".word"))
-    for i, button in buttons {
-      expect not buttons[..i].any(other => other.overlaps(button))
-      expect not words.any(word => word.overlaps(button))
-    }
+    check_buttons_cover_nothing(tab)
   }
 }
 

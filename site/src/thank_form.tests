@@ -2,7 +2,8 @@ import test_tabs { BrowserTab, css, open_tab, role }
 import ./controls {
   evening_slider, open_thanking, stitch_in, thank, unpick_all_five, wait_for_other_guests_buttons,
 }
-import ./measuring { heard, loops_match, thread_in, thread_in_trousers }
+import ./measuring { loops_match, thread_in, thread_in_trousers }
+import ./reading { check_gives_out, heard, names_on_graph, used }
 import ./samples { ann, ann_briefly, gran, nearly_12_m, tom }
 import ./visit { open_after }
 
@@ -15,13 +16,13 @@ test "a paragraph that's added is like any other, and the thread used stays the 
   tab.type("What he says", ann_briefly.text)
   expect tab.is_visible("This takes 3.0 m.")
   tab.click("Stitch it in")
-  expect tab.texts(css(".account b")) == ["19.9 m", "19.9 m"]
-  expect tab.texts(css(".band text"))[5..] == ["cat", "Ann", "mother"]
+  expect used(tab) == "19.9 m"
+  expect names_on_graph(tab)[5..] == ["cat", "Ann", "mother"]
   expect tab.has_text(css(".notes"), "These 98 words need 49.3 m")
-  expect tab.texts(css(".verdict strong")) == ["The thread gives out at “drove”, 9.4 m short."]
+  check_gives_out(tab, "drove", "9.4 m")
   expect tab.has_text(css(".verdict"), "He never gets to her.")
   tab.click("Unpick Ann")
-  expect tab.texts(css(".verdict strong")) == ["The thread gives out at “mother”, 6.3 m short."]
+  check_gives_out(tab, "mother", "6.3 m")
   expect tab.count(css(".unpicked")) == 7
 }
 
@@ -124,7 +125,7 @@ test "an evening that's at its end stays there as a paragraph is reworded and re
   stitch_in(tab, "Ann", ann.text)
   expect tab.value(evening_slider) == "400"
   expect tab.count(css("[aria-label*='only his undershorts']")) == 1
-  expect tab.texts(css(".verdict strong")) == ["The thread gives out at “yours”, 70 cm short."]
+  check_gives_out(tab, "yours", "70 cm")
 
   tab.click("Remove Ann")
   expect is_wearing(tab, 4751) and tab.has_text(css(".verdict"), "plenty to spare")
@@ -134,14 +135,14 @@ test "a guest who's added again goes last, and one who's reworded stays put, and
   tab = open_thanking([ann, tom, gran])
   tab.click("Remove Tom")
   thank(tab, tom)
-  expect tab.texts(css(".band text"))[5..] == ["cat", "Ann", "Gran", "Tom", "mother"]
+  expect names_on_graph(tab)[5..] == ["cat", "Ann", "Gran", "Tom", "mother"]
 
   wait_for_other_guests_buttons()
   tab.click("Unpick Gran")
   tab.click("Reword Gran")
   stitch_in(tab, "Nan", "Hi, Nan.")
   tab.click("Restore Nan")
-  expect tab.texts(css(".band text"))[5..] == ["cat", "Ann", "Nan", "Tom", "mother"]
+  expect names_on_graph(tab)[5..] == ["cat", "Ann", "Nan", "Tom", "mother"]
   expect heard(tab).contains("in the car. Hi, Nan. Tom lent")
 }
 
@@ -185,7 +186,7 @@ test "thread that a removal gave back isn't used again when someone is added" {
   tab.type("Width of the legs", "10")
   tab.type(evening_slider, "390")
   tab.click("Remove Ann")
-  expect tab.texts(css(".account b")) == ["46.2 m", "46.2 m"]
+  expect used(tab) == "46.2 m"
   thank(tab, tom)
-  expect tab.texts(css(".account b")) == ["46.2 m", "46.2 m"]
+  expect used(tab) == "46.2 m"
 }

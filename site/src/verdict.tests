@@ -1,6 +1,7 @@
-import test_tabs { BrowserTab, css, open_tab, role }
+import test_tabs { BrowserTab, css, open_tab }
 import ./controls { evening_slider, open_thanking }
 import ./measuring { numbers }
+import ./reading { check_gives_out, headline, is_described_with }
 import ./samples { nearly_12_m }
 import ./speech
 import ./visit { Step, Visit, open_after }
@@ -10,7 +11,7 @@ with test_tabs
 
 test "the knot is on the word that the label names, and the needle stops on it" {
   tab = open_tab("/")
-  expect tab.texts(css(".verdict strong")) == ["The thread gives out at “mother”, 6.3 m short."]
+  check_gives_out(tab, "mother", "6.3 m")
   word = ".word[data-word='mother,']"
   expect numbers(tab, ".underline", "transform") == numbers(tab, word, "transform")
   knot = numbers(tab, ".speech .knot", "transform")
@@ -69,7 +70,7 @@ test "if he rambles less, he finishes with a scrap to spare" {
   expect tab.attribute(css(".man"), "data-mood") == "triumphant"
 
   tab.type("Width of the legs", "10")
-  expect tab.texts(css(".verdict strong")) == ["The thread lasts, with plenty to spare."]
+  expect headline(tab) == "The thread lasts, with plenty to spare."
 }
 
 test "with exactly enough, he thanks her with the last of her wool" {
@@ -79,10 +80,6 @@ test "with exactly enough, he thanks her with the last of her wool" {
     "He thanks his mother in full, with the last of her wool.",
   ]
   expect tab.count(css(".loose")) == 0
-}
-
-fn is_described_with(tab: BrowserTab, hems: Str) -> Bool {
-  tab.is_visible(role(:img, "A man in a tailcoat at a lectern, with {hems}"))
 }
 
 test "if he finishes with 5,782 mm, nobody is told that it's a scrap" {
