@@ -1,5 +1,7 @@
 import test_tabs { BrowserTab, css, open_tab }
 import ./controls { evening_slider, open_mid_speech, open_thanking, unpick_all_five }
+import ./geometry { point }
+import ./gestures { Gesture, land }
 import ./measuring { dashes_of, numbers, points, widest_gap }
 import ./reading { used }
 import ./samples { nearly_12_m }
@@ -109,45 +111,39 @@ test "a finger that wobbles before it scrolls leaves the evening alone" {
   expect used(tab) == "10.8 m"
 }
 
-type Gesture = scroll | slanting_scroll | pinch | wide_pinch | rest_two_fingers | tap | slide
+// A real finger drifts a little before it does what it came to do.
+const drifts = [point(0.0, 0.0), point(8.0, 0.0), point(-6.0, 3.0), point(0.0, -3.0)]
 
-test "a tap or a slide moves the evening, and no other gesture does" {
+test "a tap or a slide moves the evening, even if the finger drifts first" {
   set_time_limit(120s)
   tab = open_mid_speech()
   tab.resize(390, 800)
   graph = css(".graph")
-  gesture = each(Gesture.all)
-
-  // A real finger drifts a little before it does what it came to do.
-  (across, down) = each((0.0, 0.0), (8.0, 0.0), (-6.0, 3.0), (0.0, -3.0))
-  tab.finger_down(graph, 185.0 + across, 500.0 + down)
-  tab.finger_move(graph, 185.0, 500.0)
-  match gesture {
-    :scroll => tab.finger_move(graph, 185.0, 350.0)
-    :slanting_scroll => tab.finger_move(graph, 245.0, 350.0)
-    :pinch | :rest_two_fingers => {
-      tab.finger_down(graph, 230.0, 500.0, finger: 2)
-      if gesture == :pinch { tab.finger_move(graph, 330.0, 500.0, finger: 2) }
-      tab.finger_up(finger: 2)
-    }
-    :wide_pinch => {
-      // The other finger is on the man, where the graph doesn't hear it.
-      tab.finger_down(css(".stage > svg:first-of-type"), 425.0, 400.0, finger: 2)
-      tab.finger_move(graph, 60.0, 500.0)
-      tab.finger_up(finger: 2)
-    }
-    :tap => {}
-    :slide => {
-      // The evening follows before the finger lifts, even if it strays upward on its way back.
-      tab.finger_move(graph, 30.0, 500.0)
-      expect used(tab) == "0 cm"
-      tab.finger_move(graph, 185.0, 300.0)
-      expect used(tab) == "23.1 m"
-    }
+  land(tab, graph, 185.0, 500.0, each(drifts))
+  if each("tap", "slide") == "slide" {
+    // The evening follows before the finger lifts, even if it strays upward on its way back.
+    tab.finger_move(graph, 30.0, 500.0)
+    expect used(tab) == "0 cm"
+    tab.finger_move(graph, 185.0, 300.0)
+    expect used(tab) == "23.1 m"
   }
 
   tab.finger_up()
-  expect used(tab) == if gesture is :tap | :slide { "23.1 m" } else { "10.8 m" }
+  expect used(tab) == "23.1 m"
+}
+
+// slider.tests tries every gesture on the graph, without the drift.
+test "no other gesture moves the evening, even if the finger drifts first" {
+  set_time_limit(120s)
+  tab = open_mid_speech()
+  tab.resize(390, 800)
+  gesture = each(
+    Gesture.scroll, :scroll_slanting_right, :pinch_by_second_finger, :pinch_from_here,
+    :two_fingers_rest,
+  )
+  gesture.begin(tab, css(".graph"), 185.0, 500.0, drift: each(drifts))
+  gesture.end(tab)
+  expect used(tab) == "10.8 m"
 }
 
 test "in a short speech, the stitched line still reaches the marker" {

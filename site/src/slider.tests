@@ -1,5 +1,6 @@
-import test_tabs { BrowserTab, css, open_tab, wait }
+import test_tabs { css, open_tab, wait }
 import ./controls { evening_slider, open_mid_speech, setting_sliders }
+import ./gestures { Gesture }
 import ./reading { check_gives_out }
 
 with test_tabs
@@ -36,52 +37,6 @@ test "on a phone, a swipe up from each slider only scrolls, and a tap or a slide
   expect tab.texts(css(".reading"))[0] == "drainpipes"
 }
 
-type Gesture =
-  | scroll
-  | slanting_scroll
-  | wobbling_scroll
-  | interrupted
-  | pinch
-  | pinch_from_here
-  | pinch_from_elsewhere
-  | second_finger_rests
-
-const elsewhere = css("h1")
-
-// Starts a gesture at a point of a control, and leaves finger 1 on it unless it's interrupted.
-fn begin(tab: BrowserTab, gesture: Gesture, control: Str, x: F64, y: F64) {
-  if gesture is :pinch_from_elsewhere | :second_finger_rests {
-    tab.finger_down(elsewhere, 50.0, 10.0, finger: 2)
-  }
-
-  tab.finger_down(control, x, y)
-  match gesture {
-    :scroll => tab.finger_move(control, x, y - 100.0)
-    :slanting_scroll => tab.finger_move(control, x - 60.0, y - 100.0)
-    :wobbling_scroll => {
-      tab.finger_move(control, x - 8.0, y)
-      tab.finger_move(control, x - 8.0, y - 60.0)
-      tab.finger_move(control, x - 90.0, y - 60.0)
-    }
-    :interrupted => tab.cancel_touch()
-    :pinch | :pinch_from_here | :pinch_from_elsewhere => {
-      if gesture == :pinch { tab.finger_down(control, x + 30.0, y, finger: 2) }
-      if gesture == :pinch_from_here { tab.finger_down(elsewhere, 50.0, 10.0, finger: 2) }
-      tab.finger_move(control, x - 50.0, y)
-
-      // The finger that's left doesn't become a slide.
-      tab.finger_up(finger: 2)
-      tab.finger_move(control, x - 90.0, y)
-    }
-    :second_finger_rests => tab.finger_up(finger: 2)
-  }
-}
-
-fn end(tab: BrowserTab, gesture: Gesture) {
-  if gesture != :interrupted { tab.finger_up() }
-  tab.scroll_by(css(".bar"), 0.0, -1000.0)
-}
-
 test "no scroll or pinch changes anything, even for a moment, whichever control it starts on" {
   set_time_limit(120s)
   gesture = each(Gesture.all)
@@ -90,9 +45,9 @@ test "no scroll or pinch changes anything, even for a moment, whichever control 
   before = tab.screen()
   expect tab.count(css("[type=range]")) == sliders.size
   for (control, y) in sliders.map(slider => (slider, 13.0)) + [(css(".graph"), 400.0)] {
-    begin(tab, gesture, control, 130.0, y)
+    gesture.begin(tab, control, 130.0, y)
     expect tab.screen() == before
-    end(tab, gesture)
+    gesture.end(tab)
     expect tab.screen() == before
   }
 
@@ -108,8 +63,8 @@ test "he speaks on through a scroll or a pinch, and stops for a tap, a slide or 
   tab.set_frame_rate(2)
   tab.click("Let him speak")
   for gesture in [Gesture.scroll, :pinch] {
-    begin(tab, gesture, evening_slider, 130.0, 13.0)
-    end(tab, gesture)
+    gesture.begin(tab, evening_slider, 130.0, 13.0)
+    gesture.end(tab)
   }
 
   wait(1s)
