@@ -63,6 +63,20 @@ test "a link that was sent before guests could move opens as it did" {
   expect press_copy(tab) == anns_link
 }
 
+test "a guest who's called “the cat” is unpicked apart from the cat, on the page and in its link" {
+  sender = open_thanking([Wording("the cat", "Hi.")])
+  sender.click(css(".scissors:has(+ .alterations)"))
+  for who in ["teacher", "agent"] { sender.click("Unpick the {who}") }
+  expect sender.address()
+    == "/#v=1&legs=2&rows=32&ramble=7&unpicked=agent&unpicked=teacher"
+      + "&who=the+cat&says=Hi.&unpicked=the+cat&check=ddd2974b"
+  for tab in [sender, open_tab(sender.address(), browser: "fresh")] {
+    expect names_on_graph(tab) == ["greeting", "committee", "rivals", "cat", "mother"]
+    expect tab.has_text(css(".verdict"), "still wearing 6.3 m") and not tab.is_visible(notice)
+    expect heard(tab) == heard(sender)
+  }
+}
+
 test "an escaped link opens the usual speech with a notice, and a stranger's ending with none" {
   usual = heard(open_tab("/"))
   for (address, is_damaged) in [

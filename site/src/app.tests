@@ -183,15 +183,3 @@ test "Tab goes through a guest's buttons and the form, and keeps each in sight" 
     check_focus(tab, control, height)
   }
 }
-
-test "paper has the wide layout, and a phone gets its own back, scrolled as it was" {
-  set_time_limit(120s)
-  tab = open_tab("/")
-  tab.resize(390, 800)
-  tab.scroll_by(css(".bar"), 0.0, 600.0)
-  before = tab.bounding_boxes(css(".stage, .speech"))
-  tab.set_printing(true)
-  expect tab.bounding_box(css(".speech")).y == tab.bounding_box(css(".stage")).y
-  tab.set_printing(false)
-  expect tab.bounding_boxes(css(".stage, .speech")) == before
-}

@@ -1,9 +1,9 @@
-import test_tabs { BrowserTab, css, open_tab }
+import test_tabs { BrowserTab, css, open_tab, wait }
 import ./controls { evening_slider, open_mid_speech, open_thanking, unpick_all_five }
-import ./geometry { point }
+import ./geometry { Point, point }
 import ./gestures { Gesture, land }
-import ./measuring { dashes_of, numbers, points, widest_gap }
-import ./reading { used }
+import ./measuring { dashes_of, numbers, points, position_of, widest_gap }
+import ./reading { check_gives_out, used }
 import ./samples { nearly_12_m }
 import ./wording { Wording }
 
@@ -84,6 +84,24 @@ test "dragging along the graph moves the evening, as far as the knot, until it's
   tab.pointer_up()
   tab.point_at(css(".graph"), 185.0, 400.0)
   expect used(tab) == "0 cm"
+}
+
+test "he speaks on through a right click on the graph, and stops for a left one" {
+  set_time_limit(120s)
+  tab = open_tab("/")
+  tab.resize(1280, 800)
+  tab.set_frame_rate(2)
+  tab.click("Let him speak")
+  tab.point_at(css(".graph"), 185.0, 398.0)
+  tab.right_click(css(".graph"))
+  wait(1s)
+  expect tab.is_visible("Pause") and 1 <= (tab.value(evening_slider).to_int() else 0) <= 10
+
+  tab.point_at(css(".graph"), 185.0, 398.0)
+  tab.pointer_down()
+  tab.pointer_up()
+  wait(1s)
+  expect tab.is_visible("Let him speak") and used(tab) == "23.1 m"
 }
 
 test "a finger that scrolls past the graph leaves the evening alone, and one that slides moves it" {
@@ -172,4 +190,38 @@ test "in the longest speech, the graph's labels stay on it, and clear of each ot
       expect label.x > graph.x - 1.0 and not labels[..i].any(other => other.overlaps(label))
     }
   }
+}
+
+// Where the labels of the thigh and the shin start.
+fn paces(tab: BrowserTab) -> (Point, Point) {
+  (position_of(tab, ".pace:has(+ .pace)"), position_of(tab, ".pace + .pace"))
+}
+
+// The bracket's two ends, and where its label is anchored.
+fn purchase(tab: BrowserTab) -> (F64, F64, F64) {
+  bracket = numbers(tab, ".purchase path", "d")
+  (bracket[0], bracket[3], numbers(tab, ".purchase text", "x")[0])
+}
+
+test "as the page opens, the labels of the bracket and the thigh are on the left of the lines" {
+  tab = open_tab("/")
+  (from, _, label) = purchase(tab)
+  expect tab.texts(css(".purchase text[text-anchor=end]")) == ["flares buy him this"]
+  expect is_close(label, from - 13.0)
+  expect paces(tab) == (point(51.0, 297.33), point(236.0, 481.33))
+}
+
+test "in a long speech, one is centred over the bracket, and the other is above the shin's" {
+  tab = open_thanking(["Al", "Bo", "Cy"].map(name => Wording(name, nearly_12_m)))
+  check_gives_out(tab, "speech", "42.1 m")
+  (from, to, label) = purchase(tab)
+  expect tab.texts(css(".purchase text[text-anchor=middle]")) == ["flares buy him this"]
+  expect is_close(label, (from + to) / 2.0)
+  expect paces(tab) == (point(236.0, 339.33), point(236.0, 481.33))
+}
+
+test "in a short speech, the shin's label goes above the lines, under the thigh's" {
+  tab = open_tab("/")
+  unpick_all_five(tab)
+  expect paces(tab) == (point(51.0, 297.33), point(51.0, 390.67))
 }
