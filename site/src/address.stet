@@ -1,7 +1,8 @@
 // Keeps the page's address and the visitor's choices in step.
 import browser { window }
 import router
-import ./link { Choices }
+import ./choices { Choices }
+import ./link
 import ./sampler
 import ./thank_form
 

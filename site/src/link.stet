@@ -2,19 +2,11 @@
 // which no host sees, since the longest speech is more than one would take in a query.
 import crc
 import url { Param }
+import ./choices { Choices }
 import ./guests { Guests }
-import ./speech { Ramble, Topic, his_topics }
+import ./speech { Ramble, his_topics }
 import ./trousers { Flare, RowCount, Trousers }
 import ./wording { Wording }
-
-// The defaults are what the plain address opens. Guests change seats, so `his_unpicked` has only
-// his own paragraphs, and each guest keeps track of that for themselves.
-pub data Choices {
-  pattern: Trousers = Trousers { flare: 2, row_count: 32 },
-  ramble: Ramble = 7,
-  his_unpicked: List<Topic> = [],
-  guests: Guests = Guests(),
-}
 
 const own_names: List<Text> = ["v", "legs", "rows", "ramble", "who", "says", "unpicked", "check"]
 

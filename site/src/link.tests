@@ -1,5 +1,6 @@
 import ./lettering { hand }
 import ./samples { ann, every_placing, gran, moved, nearly_12_m, seated, tom }
+import ./speech { Topic }
 
 const sample = Choices {
   pattern: Trousers { flare: 4, row_count: 35 },

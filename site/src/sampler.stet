@@ -1,11 +1,11 @@
 // What the visitor has chosen, and all that follows from it.
 import browser { window }
 import ./bearing
+import ./choices { Choices }
 import ./evening { Evening }
 import ./geometry { Point }
 import ./guests { Direction }
 import ./layout { Panel, lay_out }
-import ./link { Choices }
 import ./names
 import ./speech { Ramble, Topic }
 import ./thread { Length, Place }
@@ -17,24 +17,18 @@ const mm_per_second = 1000.0
 // The end is a case of its own, so that it stays the end when the evening grows longer.
 type Bookmark = at(Length) | end
 
-const opening = Choices {}
-
-pub var pattern = opening.pattern
-pub var ramble: Ramble = opening.ramble
-pub var guests = opening.guests
-var his_unpicked = opening.his_unpicked
+pub var choices = Choices {}
 
 var bookmark: Bookmark = :at(0)
 pub var is_playing = false
 
-pub live choices = Choices {
-  pattern: @pattern,
-  ramble: @ramble,
-  his_unpicked: @his_unpicked,
-  guests: @guests,
-}
+// Each part is read by a name of its own, so that a change to one doesn't redo what follows from
+// the others.
+pub live pattern = @choices.pattern
+pub live ramble = @choices.ramble
+pub live guests = @choices.guests
 
-pub live unpicked = @his_unpicked + @guests.unpicked()
+pub live unpicked = @choices.his_unpicked + @guests.unpicked()
 pub live order = @guests.order()
 pub live draft = speech.draft(@ramble, thanks: @guests.thanks(), order: @order)
 pub live words = speech.spoken(@draft, @unpicked)
@@ -73,49 +67,38 @@ pub fn point_in_speech(place: Place) -> Point {
 
 // Opens another speech at his ankle, waiting.
 pub fn start_over(chosen: Choices) {
-  @pattern = chosen.pattern
-  @ramble = chosen.ramble
-  @guests = chosen.guests
-  @his_unpicked = chosen.his_unpicked
+  @choices = chosen
   go_to(0)
 }
 
-pub fn set_flare(flare: Flare) { @pattern.flare = flare }
-pub fn set_row_count(row_count: RowCount) { @pattern.row_count = row_count }
-pub fn set_ramble(amount: Ramble) { @ramble = amount }
+pub fn set_flare(flare: Flare) { @choices.pattern.flare = flare }
+pub fn set_row_count(row_count: RowCount) { @choices.pattern.row_count = row_count }
+pub fn set_ramble(amount: Ramble) { @choices.ramble = amount }
 
-pub fn unpick_or_restore(topic: Topic) {
-  if topic.seat is some(seat) {
-    @guests.unpick_or_restore(seat)
-  } else if @his_unpicked.has(topic) {
-    @his_unpicked.retain(other => other != topic)
-  } else {
-    @his_unpicked.push(topic)
-  }
-}
+pub fn unpick_or_restore(topic: Topic) { @choices.unpick_or_restore(topic) }
 
 pub fn add_guest(wording: Wording) {
   used = @said
-  @guests.add(wording)
+  @choices.guests.add(wording)
   keep_using(used)
 }
 
 pub fn reword_guest(seat: Size, wording: Wording) {
   used = @said
-  @guests.reword(seat, wording)
+  @choices.guests.reword(seat, wording)
   keep_using(used)
 }
 
 pub fn remove_guest(seat: Size) {
   used = @said
-  @guests.remove(seat)
+  @choices.guests.remove(seat)
   keep_using(used)
 }
 
 // Returns their new seat.
 pub fn move_guest(seat: Size, direction: Direction) -> Size {
   used = @said
-  new_seat = @guests.move(seat, direction)
+  new_seat = @choices.guests.move(seat, direction)
   keep_using(used)
   new_seat
 }

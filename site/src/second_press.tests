@@ -1,8 +1,9 @@
 // When a guest is removed or moved, another guest's button can come under the finger.
 import test_tabs { BrowserTab, css, open_tab, wait }
+import ./choices { Choices }
 import ./controls { open_thanking, thank }
 import ./geometry { Point, point }
-import ./link { Choices, ending_for }
+import ./link { ending_for }
 import ./reading { check_gives_out, check_last_names, names_on_graph }
 import ./samples { ann_briefly, bob, seated, tom }
 import ./visit { Seat }
