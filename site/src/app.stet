@@ -1,10 +1,10 @@
 import ./address
+import ./cloth
 import ./evening_bar { EveningBar }
 import ./invitation { Invitation }
 import ./lettering { Lettering }
 import ./needlework { Textures, Thread }
 import ./notes { Notes }
-import ./sampler
 import ./speech_panel { SpeechPanel }
 import ./stage { Stage }
 import ./verdict { Verdict }
@@ -14,7 +14,7 @@ with address.Copier = address.BrowserCopier {}
 const title = "And Finally, My Mother"
 
 view Page() {
-  <main class="light {sampler.panel.name}">
+  <main class="light {cloth.panel.name}">
     <Textures/>
     <header>
       <hgroup>

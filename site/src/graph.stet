@@ -1,13 +1,14 @@
 // The stitched graph. It uses the stage's coordinates, and can be dragged along like the slider.
+import ./cloth
 import ./geometry { Point, point }
 import ./grip
+import ./layout { ankles }
 import ./names { Wish }
 import ./needlework { EndKnot, FrenchKnot, Thread }
 import ./plot { Band, left, right, y_of }
 import ./sampler
 import ./thread { in_words }
 import ./trousers { Flare, Height, drainpipes, flares, knee, shin, style_name, thigh, waist }
-import ./layout { ankles }
 
 const width = 340.0
 const top = y_of(waist)
@@ -19,8 +20,8 @@ live is_steep = plot.x_of(sampler.tonight, sampler.tonight_in(drainpipes).length
 pub view Graph() {
   <svg
     class="graph"
-    viewBox="0 230 {width} {sampler.stage_bottom - 230.0}"
-    font-size={sampler.panel.type_size}
+    viewBox="0 230 {width} {cloth.stage_bottom - 230.0}"
+    font-size={cloth.panel.type_size}
     role="img"
     aria-label="A graph of the hem's height through the speech"
     on.pointerdown={if grip.press(event) { follow(event) }}
@@ -51,14 +52,13 @@ fn wish_for(band: Band) -> Wish {
   middle = plot.x_of(sampler.tonight, (band.from + band.to) / 2)
   Wish {
     end: (middle + name_overhang).round().to_int_clamped(),
-    reach: names.reach(sampler.guests.name_of(band.topic), sampler.panel, sampler.slant),
+    reach: names.reach(sampler.guests.name_of(band.topic), cloth.panel, cloth.slant),
   }
 }
 
 view Paragraphs() {
   bands = plot.bands(sampler.words, sampler.order)
-  ends =
-    names.spread(bands.map(band => wish_for(band)), names.spacing(sampler.panel, sampler.slant))
+  ends = names.spread(bands.map(band => wish_for(band)), names.spacing(cloth.panel, cloth.slant))
 
   <g>
     for i, band in bands { <Paragraph band={band} name_end={F64(ends[i])}/> }
@@ -78,7 +78,7 @@ view Paragraph(band: Band, name_end: F64) {
         d="M{(from + to) / 2.0} {bottom}L{name_end - name_overhang} {name_top - 9.0}"
       />
     }
-    <text transform="translate({name_end} {name_top}) rotate({-sampler.slant.degrees})">
+    <text transform="translate({name_end} {name_top}) rotate({-cloth.slant.degrees})">
       {sampler.guests.name_of(band.topic)}
     </text>
   </g>

@@ -1,5 +1,6 @@
 // The needle, and the thread on its way there from the hem. This is drawn over the stage, and
 // reaches out of it to the speech.
+import ./cloth
 import ./geometry { Point, cut_to, line_through, point, to_units }
 import ./knitting
 import ./layout { ankles, stage_height, stage_width }
@@ -12,12 +13,12 @@ const needle_eye = point(17.0, -29.0)
 const usual_belly = 0.45
 
 // On its way to a speech that's below him, the thread has to drop under the graph's names.
-live is_passing_low_names = sampler.panel == :below and sampler.stage_bottom > stage_height
+live is_passing_low_names = cloth.panel == :below and cloth.stage_bottom > stage_height
 
 live hem_end = knitting.loose_end(sampler.pattern, sampler.scene).map(end => ankles + end)
 
 live needle_tip = sampler.scene.needle.map(
-  place => sampler.panel.seen_from_stage(sampler.point_in_speech(place), sampler.stage_bottom)
+  place => cloth.panel.seen_from_stage(cloth.point_in_speech(place), cloth.stage_bottom)
 )
 
 pub view LooseThread() {

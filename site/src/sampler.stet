@@ -1,14 +1,10 @@
 // What the visitor has chosen, and all that follows from it.
-import browser { window }
 import ./bearing
 import ./choices { Choices }
 import ./evening { Evening }
-import ./geometry { Point }
 import ./guests { Direction }
-import ./layout { Panel, lay_out }
-import ./names
 import ./speech { Ramble, Topic }
-import ./thread { Length, Place }
+import ./thread { Length }
 import ./trousers { Flare, RowCount, Trousers }
 import ./wording { Wording }
 
@@ -51,18 +47,8 @@ pub live scene = @tonight.scene_at(@said)
 pub live hem_height = bearing.hem_height(@scene.hem, @pattern.row_count)
 pub live mood = bearing.mood(@scene)
 
-pub var panel = fitting_panel()
-pub live lines = lay_out(@draft, @panel)
-pub live slant = names.slant_for(@guests, @panel)
-pub live stage_bottom = names.stage_bottom(@guests, @panel)
-
 pub fn tonight_in(flare: Flare) -> Evening {
   Evening { ..@tonight, rows: Trousers { ..@pattern, flare }.rows() }
-}
-
-pub fn point_in_speech(place: Place) -> Point {
-  word = @words[place.piece]
-  @lines.starts[word.number] + word.lettering.point_at(place.along)
 }
 
 // Opens another speech at his ankle, waiting.
@@ -137,31 +123,4 @@ task speak {
 
 fn move_bookmark(length: Length) {
   @bookmark = if length >= @tonight.length() { :end } else { :at(length) }
-}
-
-// The style sheets follow this choice, by a class. A media query of their own could disagree with
-// it, as one does on paper, or where a zoomed window's width is rounded.
-fn fitting_panel() -> Panel {
-  if Window.size().0 < 900 { :below } else { :beside }
-}
-
-task follow_window {
-  loop {
-    await Window.wait_for(["resize"])
-    @panel = fitting_panel()
-  }
-}
-
-// Below him, the speech wouldn't fit on a sheet. Beside him the page is shorter, and loses its
-// scroll.
-task prepare_for_paper {
-  loop {
-    await Window.wait_for(["beforeprint"])
-    scrolled = window.scroll_y
-    @panel = :beside
-    await Window.wait_for(["afterprint"])
-    @panel = fitting_panel()
-    await next_draw()
-    window.scroll_to(0, scrolled)
-  }
 }

@@ -1,5 +1,6 @@
 // The speech, pencilled on the cloth and stitched over as he says it.
 import icons { Icon }
+import ./cloth
 import ./guests { Direction }
 import ./layout { button_row_drop }
 import ./mother { Mother, hoop_radius }
@@ -13,7 +14,7 @@ import ./thread { Length, Place }
 pub view SpeechPanel() {
   <section class="speech" aria-label="The speech">
     <svg
-      viewBox="0 0 {sampler.panel.width} {sampler.lines.height}"
+      viewBox="0 0 {cloth.panel.width} {cloth.lines.height}"
       role="img"
       aria-label={sampler.words.map(word => word.text).join(" ")}
     >
@@ -33,7 +34,7 @@ pub view SpeechPanel() {
   </section>
 }
 
-fn placement(word: Word) -> Text { "translate({sampler.lines.starts[word.number].svg()})" }
+fn placement(word: Word) -> Text { "translate({cloth.lines.starts[word.number].svg()})" }
 
 view StitchedWord(word: Word, laid: Length) {
   live is_done = laid == word.lettering.length()
@@ -49,18 +50,18 @@ view LastWord(knot: Place) {
   word = sampler.words[knot.piece]
 
   <path class="underline" d="M0 8H{word.lettering.width}" transform={placement(word)}/>
-  <EndKnot at={sampler.point_in_speech(knot)}/>
+  <EndKnot at={cloth.point_in_speech(knot)}/>
 }
 
 fn first_baseline(topic: Topic) -> F64 {
   first = sampler.draft.find_where(word => word.topic == topic) else panic("a paragraph is empty")
-  sampler.lines.starts[first].y
+  cloth.lines.starts[first].y
 }
 
 // She takes the place in the margin where the other paragraphs have their scissors.
 view Portrait() {
-  radius = min(hoop_radius, (sampler.panel.width - sampler.panel.line_end) / 2.0)
-  x = sampler.panel.width - radius
+  radius = min(hoop_radius, (cloth.panel.width - cloth.panel.line_end) / 2.0)
+  x = cloth.panel.width - radius
 
   <g transform="translate({x} {first_baseline(:mother) + 8.0}) scale({radius / hoop_radius})">
     <Mother is_thanked={sampler.scene.needle is none}/>
@@ -92,7 +93,7 @@ view Scissors(topic: Topic) {
     class="sewn scissors"
     class.inked={@is_unpicked}
     aria-label="{@verb} {@whom}"
-    style.top="{(first_baseline(topic) - 6.0) * 100.0 / sampler.lines.height}%"
+    style.top="{(first_baseline(topic) - 6.0) * 100.0 / cloth.lines.height}%"
     on.press={sampler.unpick_or_restore(topic)}
   >
     <Icon name={if @is_unpicked { icons.undo_2 } else { icons.scissors }}/>
@@ -105,9 +106,9 @@ view Alterations(topic: Topic, seat: Size) {
   name = sampler.guests.name_of(topic)
   last =
     sampler.draft.find_last_where(word => word.topic == topic) else panic("a paragraph is empty")
-  middle = sampler.lines.starts[last].y + button_row_drop
+  middle = cloth.lines.starts[last].y + button_row_drop
 
-  <div class="alterations" style.top="{middle * 100.0 / sampler.lines.height}%">
+  <div class="alterations" style.top="{middle * 100.0 / cloth.lines.height}%">
     <ParagraphButton
       topic={topic}
       id="reword-{seat}"

@@ -1,5 +1,6 @@
 // The panel that has the man in it.
 import ./bearing
+import ./cloth
 import ./graph { Graph }
 import ./knitwear { Knitwear, Pinholes }
 import ./layout { ankles, stage_width }
@@ -14,7 +15,7 @@ pub view Stage() {
   <section class="stage" aria-label="The stage">
     <Settings/>
     <svg
-      viewBox="0 0 {stage_width} {sampler.stage_bottom}"
+      viewBox="0 0 {stage_width} {cloth.stage_bottom}"
       role="img"
       aria-label={bearing.describe(sampler.scene)}
     >
