@@ -3,6 +3,7 @@ import browser { window }
 import router
 import ./choices { Choices }
 import ./link
+import ./playback
 import ./sampler
 import ./thank_form
 
@@ -22,7 +23,8 @@ task open_link {
   if router.arrival == :replaced { return }
   linked = link.choices_in(router.url)
   thank_form.abandon()
-  sampler.start_over(linked else Choices {})
+  sampler.set_choices(linked else Choices {})
+  playback.go_to(0)
   @news = if linked is none { :unravelled } else { none }
   @settled_ending = @ending
 }

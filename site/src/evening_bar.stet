@@ -1,13 +1,14 @@
 // The slider that drags through the evening, and the account of the thread.
 import icons { Icon }
 import ./notches { last_notch, notch_at, said_at }
+import ./playback
 import ./sampler
 import ./slider { Slider }
 import ./thread { in_words }
 
 pub view EveningBar() {
   live length = sampler.tonight.length()
-  live notch = notch_at(sampler.said, @length)
+  live notch = notch_at(playback.said, @length)
 
   <section class="bar" aria-label="Time">
     <PlayButton/>
@@ -18,24 +19,24 @@ pub view EveningBar() {
         low={0}
         high={last_notch}
         aria-valuetext={position_in_words()}
-        on.take_hold={sampler.go_to(sampler.said)}
-        on.slide={sampler.go_to(said_at(value, @length))}
+        on.take_hold={playback.go_to(playback.said)}
+        on.slide={playback.go_to(said_at(value, @length))}
       />
     </label>
     <p class="account">
-      <span><b>{in_words(sampler.scene.lost.sum())}</b>" out of the trousers "</span>
+      <span><b>{in_words(playback.scene.lost.sum())}</b>" out of the trousers "</span>
       <span class="equals">"= "</span>
-      <span><b>{in_words(sampler.scene.laid.sum())}</b>" into the words"</span>
+      <span><b>{in_words(playback.scene.laid.sum())}</b>" into the words"</span>
     </p>
   </section>
 }
 
 view PlayButton() {
-  <button class="primary" on.click={sampler.play_or_pause()}>
-    if sampler.is_playing {
+  <button class="primary" on.click={playback.play_or_pause()}>
+    if playback.is_playing {
       <Icon name={icons.pause}/>
       "Pause"
-    } else if sampler.is_over {
+    } else if playback.is_over {
       <Icon name={icons.rotate_ccw}/>
       "From the top"
     } else {
@@ -46,6 +47,6 @@ view PlayButton() {
 }
 
 fn position_in_words() -> Text {
-  needle = sampler.scene.needle else return "The end of the speech"
+  needle = playback.scene.needle else return "The end of the speech"
   "Word {needle.piece + 1} of {sampler.words.size}: {sampler.words[needle.piece].text}"
 }

@@ -5,6 +5,7 @@ import ./grip
 import ./layout { ankles }
 import ./names { Wish }
 import ./needlework { EndKnot, FrenchKnot, Thread }
+import ./playback
 import ./plot { Band, left, right, y_of }
 import ./sampler
 import ./thread { in_words }
@@ -42,7 +43,7 @@ pub view Graph() {
 }
 
 fn follow(event: PointerEvent) {
-  sampler.go_to(plot.said_at(sampler.tonight, event.x * width / event.width))
+  playback.go_to(plot.said_at(sampler.tonight, event.x * width / event.width))
 }
 
 // A name ends this far to the right of the spot that it points at.
@@ -160,11 +161,11 @@ view Pace(part: Str, height: Height, at: Point) {
 
 // Like the speech, tonight's line is pencilled to its end and stitched as far as he has got.
 view Tonight() {
-  live now = point(plot.x_of(sampler.tonight, sampler.said), y_of(sampler.hem_height))
+  live now = point(plot.x_of(sampler.tonight, playback.said), y_of(playback.hem_height))
 
   <path class="pencil" d={plot.curve(sampler.tonight, sampler.tonight.length())}/>
   <path class="level" d="M{@now.svg()}H{ankles.x - 60.0}"/>
-  <Thread class="rise wool" d={plot.curve(sampler.tonight, sampler.said)}/>
+  <Thread class="rise wool" d={plot.curve(sampler.tonight, playback.said)}/>
   <g class="now"><FrenchKnot floss={:gold} x={@now.x} y={@now.y} size={6.0}/></g>
   if sampler.outcome is :gives_out(_, _) {
     <EndKnot at={plot.point_at(sampler.tonight, sampler.tonight.length())}/>

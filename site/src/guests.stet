@@ -42,9 +42,11 @@ pub fn Guests.is_full(self) -> Bool { @list.size == seats }
 // What he says to each.
 pub fn Guests.thanks(self) -> List<Text> { @list.map(guest => guest.wording.text) }
 
+pub fn Guests.name_at(self, seat: Size) -> Text { @list[seat].wording.name }
+
 // Any paragraph's name, as the graph has it.
 pub fn Guests.name_of(self, topic: Topic) -> Text {
-  if topic.seat is some(seat) { @list[seat].wording.name } else { topic.name }
+  if topic.seat is some(seat) { @name_at(seat) } else { topic.name }
 }
 
 pub fn Guests.unpicked(self) -> List<Topic> {

@@ -1,11 +1,12 @@
 // What's left of the trousers.
 import ./knitting { Row }
+import ./playback
 import ./sampler
 import ./thread { Length }
 
 pub view Knitwear() {
   <g class="trousers wool" style.--ply="{knitting.ply(sampler.pattern)}px">
-    for number, lost in sampler.scene.lost key number { <KnittedRow number={number} lost={lost}/> }
+    for number, lost in playback.scene.lost key number { <KnittedRow number={number} lost={lost}/> }
   </g>
 }
 

@@ -5,6 +5,7 @@ import ./geometry { Point, cut_to, line_through, point, to_units }
 import ./knitting
 import ./layout { ankles, stage_height, stage_width }
 import ./needlework { Thread }
+import ./playback
 import ./sampler
 
 const needle_eye = point(17.0, -29.0)
@@ -15,9 +16,9 @@ const usual_belly = 0.45
 // On its way to a speech that's below him, the thread has to drop under the graph's names.
 live is_passing_low_names = cloth.panel == :below and cloth.stage_bottom > stage_height
 
-live hem_end = knitting.loose_end(sampler.pattern, sampler.scene).map(end => ankles + end)
+live hem_end = knitting.loose_end(sampler.pattern, playback.scene).map(end => ankles + end)
 
-live needle_tip = sampler.scene.needle.map(
+live needle_tip = playback.scene.needle.map(
   place => cloth.panel.seen_from_stage(cloth.point_in_speech(place), cloth.stage_bottom)
 )
 
@@ -37,7 +38,7 @@ pub view LooseThread() {
           belly: if @is_passing_low_names { 0.0 } else { usual_belly },
         )
         // Once the speech is over, the thread is snipped, and no more dangles than he has left.
-        none => cut_to(slack(start, start + point(9.0, 34.0)), to_units(sampler.scene.worn))
+        none => cut_to(slack(start, start + point(9.0, 34.0)), to_units(playback.scene.worn))
       }
       <Thread class="loose wool" d={line_through(bends)}/>
     }

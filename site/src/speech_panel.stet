@@ -1,10 +1,12 @@
 // The speech, pencilled on the cloth and stitched over as he says it.
 import icons { Icon }
+import ./alterations
 import ./cloth
 import ./guests { Direction }
 import ./layout { button_row_drop }
 import ./mother { Mother, hoop_radius }
 import ./needlework { EndKnot, Thread }
+import ./playback
 import ./sampler
 import ./second_press
 import ./speech { Topic, Word }
@@ -18,7 +20,7 @@ pub view SpeechPanel() {
       role="img"
       aria-label={sampler.words.map(word => word.text).join(" ")}
     >
-      for i, word in sampler.words { <StitchedWord word={word} laid={sampler.scene.laid[i]}/> }
+      for i, word in sampler.words { <StitchedWord word={word} laid={playback.scene.laid[i]}/> }
       if sampler.outcome is :gives_out(knot, _) { <LastWord knot={knot}/> }
       for word in sampler.draft {
         if not sampler.unpicked.has(word.topic) { continue }
@@ -64,7 +66,7 @@ view Portrait() {
   x = cloth.panel.width - radius
 
   <g transform="translate({x} {first_baseline(:mother) + 8.0}) scale({radius / hoop_radius})">
-    <Mother is_thanked={sampler.scene.needle is none}/>
+    <Mother is_thanked={playback.scene.needle is none}/>
   </g>
 }
 
@@ -126,8 +128,7 @@ view Alterations(topic: Topic, seat: Size) {
       aria-label="Remove {name}"
       disabled={thank_form.is_open}
       on.press={
-        second_press.note_shift(name, value)
-        sampler.remove_guest(seat)
+        alterations.remove(seat, value)
         Window.focus("thank")
       }
     >
@@ -149,10 +150,7 @@ view Mover(topic: Topic, seat: Size, direction: Direction) {
     class="sewn mover"
     aria-label="Move {name} {direction.name}"
     disabled={thank_form.is_open or not sampler.guests.can_move(seat, direction)}
-    on.press={
-      second_press.note_shift(name, value)
-      move_and_follow(seat, direction)
-    }
+    on.press={move_and_follow(seat, direction, value)}
   >
     <Icon name={if direction == :earlier { icons.arrow_up } else { icons.arrow_down }}/>
     <span>{direction.label}</span>
@@ -160,8 +158,8 @@ view Mover(topic: Topic, seat: Size, direction: Direction) {
 }
 
 // The focus goes with the pressed button, or if that's now disabled, to the other one.
-fn move_and_follow(seat: Size, direction: Direction) {
-  new_seat = sampler.move_guest(seat, direction)
+fn move_and_follow(seat: Size, direction: Direction, press: PointerEvent) {
+  new_seat = alterations.move(seat, direction, press)
   onward = if sampler.guests.can_move(new_seat, direction) {
     direction
   } else {

@@ -6,7 +6,7 @@ import ./knitwear { Knitwear, Pinholes }
 import ./layout { ankles, stage_width }
 import ./loose_thread { LooseThread }
 import ./man { Man }
-import ./sampler
+import ./playback
 import ./scenery { Cat, Lectern }
 import ./settings { Settings }
 import ./trousers { waist }
@@ -17,13 +17,13 @@ pub view Stage() {
     <svg
       viewBox="0 0 {stage_width} {cloth.stage_bottom}"
       role="img"
-      aria-label={bearing.describe(sampler.scene)}
+      aria-label={bearing.describe(playback.scene)}
     >
       <g transform="translate({ankles.svg()})">
         <Pinholes/>
         <Lectern/>
-        <Cat gaze={F64(sampler.hem_height) / F64(waist)}/>
-        <Man mood={sampler.mood} is_mouth_open={bearing.is_mouth_open(sampler.scene)}>
+        <Cat gaze={F64(playback.hem_height) / F64(waist)}/>
+        <Man mood={playback.mood} is_mouth_open={bearing.is_mouth_open(playback.scene)}>
           <Knitwear/>
         </Man>
       </g>

@@ -1,6 +1,6 @@
 // The form in which a visitor writes a paragraph.
+import ./alterations
 import ./sampler
-import ./second_press
 import ./thread { in_words }
 import ./wording { Field, Refusal, Wording, can_stitch, cost }
 
@@ -33,11 +33,9 @@ pub view ThankForm() {
 
 fn give_to_him(wording: Wording) {
   if @purpose is some(:reword(seat)) {
-    old_name = sampler.guests.list[seat].wording.name
-    sampler.reword_guest(seat, wording)
-    second_press.note_new_name(old_name, wording.name)
+    alterations.reword(seat, wording)
   } else {
-    sampler.add_guest(wording)
+    alterations.add(wording)
   }
 }
 
