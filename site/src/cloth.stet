@@ -4,6 +4,7 @@ import ./geometry { Point }
 import ./layout { Panel, lay_out }
 import ./names
 import ./sampler
+import ./speech { Topic }
 import ./thread { Place }
 
 pub var panel = fitting_panel()
@@ -15,6 +16,11 @@ pub live stage_bottom = names.stage_bottom(sampler.guests, @panel)
 pub fn point_in_speech(place: Place) -> Point {
   word = sampler.words[place.piece]
   @lines.starts[word.number] + word.lettering.point_at(place.along)
+}
+
+pub fn first_baseline(topic: Topic) -> F64 {
+  first = sampler.draft.find_where(word => word.topic == topic) else panic("a paragraph is empty")
+  @lines.starts[first].y
 }
 
 // The style sheets follow this choice, by a class. A media query of their own could disagree with

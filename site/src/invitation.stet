@@ -2,7 +2,7 @@
 import icons { Icon }
 import ./address
 import ./sampler
-import ./thank_form { ThankForm }
+import ./thank_form { Purpose, ThankForm }
 
 pub view Invitation() {
   live is_full = sampler.guests.is_full()
@@ -10,7 +10,7 @@ pub view Invitation() {
   <div class="invitation">
     <div class="tags">
       <button
-        id="thank"
+        id={Purpose.add.button_id()}
         class="sewn"
         disabled={@is_full or thank_form.is_open}
         aria-describedby={if @is_full { "full" }}

@@ -6,6 +6,14 @@ import ./wording { Field, Refusal, Wording, can_stitch, cost }
 
 pub type Purpose = add | reword(seat: Size)
 
+// The id of the button that opens the form for this.
+pub fn Purpose.button_id(self) -> HtmlName {
+  match self {
+    :add => "thank"
+    :reword(seat) => "reword-{seat}"
+  }
+}
+
 var purpose: Purpose? = none
 pub live is_open = @purpose is not none
 
@@ -14,12 +22,13 @@ pub fn abandon() { @purpose = none }
 
 // The focus goes back to the button that opened the form, or if that's disabled, to the last guest.
 fn close() {
-  Window.focus(match @purpose {
-    some(:reword(seat)) => "reword-{seat}"
-    _ if sampler.guests.is_full() => "reword-{sampler.guests.list.size - 1}"
-    else => "thank"
-  })
+  opener: Purpose = match @purpose {
+    some(:reword(seat)) => :reword(seat)
+    _ if sampler.guests.is_full() => :reword(sampler.guests.list.size - 1)
+    else => :add
+  }
 
+  Window.focus(opener.button_id())
   @purpose = none
 }
 
