@@ -4,8 +4,15 @@ import ./wording { Wording }
 
 const seats = 3
 
-// `follows` is the last of his own paragraphs that comes before theirs.
-pub data Guest { wording: Wording, is_unpicked: Bool = false, follows: Topic = :cat }
+// A guest's place is how many of his own paragraphs come before theirs. The first is just after the
+// greeting, and the last is just before his mother's, which is where a new guest starts.
+const first_place = 1
+pub const last_place = his_topics.size - 1
+
+pub data Guest { wording: Wording, is_unpicked: Bool = false, place: Int = last_place }
+
+// The last of his own paragraphs that comes before theirs.
+pub fn Guest.follows(self) -> Topic { his_topics[@place - 1] }
 
 pub table Direction | step: Int | label: Str {
   earlier           | -1        | "Earlier"
@@ -29,10 +36,11 @@ pub type Guests { pub readonly list: List<Guest> }
       not @list[earlier].wording.name.equals_no_case_ascii(@list[later].wording.name)
     }
   }
-  // They sit in the order that they're thanked, and all before his mother.
-  claim every guest in @list { Int(guest.follows) <= Int(Topic.cat) }
+  // They sit in the order that they're thanked, after the first of his seven paragraphs and before
+  // the last.
+  claim every guest in @list { 1 <= guest.place <= 6 }
   claim every later in 0..@list.size {
-    every earlier in 0..later { Int(@list[earlier].follows) <= Int(@list[later].follows) }
+    every earlier in 0..later { @list[earlier].place <= @list[later].place }
   }
 
 pub fn Guests.new() -> Guests { Guests { list: [] } }
@@ -53,8 +61,8 @@ pub fn Guests.unpicked(self) -> List<Topic> {
   Topic.all.filter(topic => topic.seat is some(seat) and @list.get(seat)?.is_unpicked == true)
 }
 
-// How many paragraphs come before a seat's. The empty seats follow the cat.
-fn Guests.turn(self, seat: Size) -> Int { Int(@list.get(seat)?.follows else :cat) + 1 + seat }
+// How many paragraphs come before a seat's, his and theirs. An empty seat has the last place.
+fn Guests.turn(self, seat: Size) -> Int { (@list.get(seat)?.place else last_place) + seat }
 
 pub fn Guests.order(self) -> Order { Order(@turn(0), @turn(1), @turn(2)) }
 
@@ -106,7 +114,7 @@ pub fn Guests.unpick_or_restore(edit self, seat: Size) {
 
 // Whether the next paragraph in that direction is another guest's.
 fn Guests.is_next_to_guest(self, seat: Size, direction: Direction) -> Bool {
-  @list.get(seat + direction.step)?.follows == @list[seat].follows
+  @list.get(seat + direction.step)?.place == @list[seat].place
 }
 
 // Nobody goes before the greeting, or after his mother.
@@ -116,8 +124,8 @@ pub fn Guests.can_move(self, seat: Size, direction: Direction) -> Bool {
   // He has seven paragraphs of his own, and only the first and last of the speech can't be passed.
   claim result == (0 < @turn(seat) + direction.step < 7 + @list.size - 1)
 
-  furthest: Topic = if direction == :earlier { :greeting } else { :cat }
-  @is_next_to_guest(seat, direction) or @list[seat].follows != furthest
+  furthest = if direction == :earlier { first_place } else { last_place }
+  @is_next_to_guest(seat, direction) or @list[seat].place != furthest
 }
 
 // A paragraph, apart from where it sits.
@@ -152,6 +160,6 @@ pub fn Guests.move(edit self, seat: Size, direction: Direction) -> Size {
     return seat + direction.step
   }
 
-  @list[seat].follows = his_topics[Int(@list[seat].follows) + direction.step]
+  @list[seat].place += direction.step
   seat
 }

@@ -3,7 +3,7 @@
 import crc
 import url { Param }
 import ./choices { Choices }
-import ./guests { Guests }
+import ./guests { Guests, last_place }
 import ./speech { Ramble, his_topics }
 import ./trousers { Flare, RowCount, Trousers }
 import ./wording { Wording }
@@ -19,7 +19,7 @@ fn param(name: Str, value: Str) -> Param { Param { name, value } }
 
 fn describe(choices: Choices) -> List<Param> {
   // Only version 2 says where the guests are, and a speech that doesn't need it keeps its old link.
-  has_places = choices.guests.list.any(guest => guest.follows != :cat)
+  has_places = choices.guests.list.any(guest => guest.place != last_place)
 
   // The first name is one letter long, so that a link is known for ours wherever it's been cut.
   var params: List<Param> = [
@@ -34,7 +34,7 @@ fn describe(choices: Choices) -> List<Param> {
 
   for guest in choices.guests.list {
     params += [param("who", guest.wording.name), param("says", guest.wording.text)]
-    if has_places { params.push(param("after", guest.follows.name)) }
+    if has_places { params.push(param("after", guest.follows().name)) }
     if guest.is_unpicked { params.push(param("unpicked", guest.wording.name)) }
   }
 
@@ -110,7 +110,7 @@ fn choose(params: [Param]) -> Choices? {
     if unpicked.has(name) { guests.unpick_or_restore(seat) }
     place = values(params, "after").get(seat) else continue
     var at = seat
-    while guests.list[at].follows.name != place {
+    while guests.list[at].follows().name != place {
       if not guests.can_move(at, :earlier) { return none }
       at = guests.move(at, :earlier)
     }
