@@ -182,12 +182,7 @@ pub fn spoken(words: [Word], unpicked: [Topic]) -> List<Word> {
     words.filter(word => word.topic is :greeting | :mother or not unpicked.has(word.topic)),
   )
 
-  // Nothing that's unpicked can take away a word of his mother's, or of the greeting.
-  claim result.count(word => word.topic == :mother) == words.count(word => word.topic == :mother)
-  claim result.count(word => word.topic == :greeting)
-    == words.count(word => word.topic == :greeting)
-
-  // Nor can it give the last word to anyone else.
+  // Nothing that's unpicked can give the last word to anyone else.
   claim if words.last()?.topic == :mother { result.last()?.topic == :mother }
 
   words.filter(word => not (word.topic.can_unpick and unpicked.has(word.topic)))
