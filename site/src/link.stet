@@ -1,5 +1,8 @@
 // Writes the visitor's choices as the end of an address, and reads them back. They go after the #,
 // which no host sees, since the longest speech is more than one would take in a query.
+//
+//   #v=1&legs=2&rows=32&ramble=7&unpicked=agent&who=Al&says=Hi.&unpicked=Al&check=…
+//   #v=2&legs=2&rows=32&ramble=7&who=Al&says=Hi.&after=agent&check=…
 import crc
 import url { Param }
 import ./choices { Choices }
@@ -8,22 +11,40 @@ import ./speech { Ramble, his_topics }
 import ./trousers { Flare, RowCount, Trousers }
 import ./wording { Wording }
 
-const own_names: List<Text> = ["v", "legs", "rows", "ramble", "who", "says", "unpicked", "check"]
+const common_names: List<Text> = ["v", "legs", "rows", "ramble", "who", "says", "unpicked", "check"]
+
+// A version writes and reads only the parameters that it has names for. Version 2 adds `after`,
+// which says which of his paragraphs each guest follows.
+table Version | number: Str | names: List<Text> {
+  unplaced    | "1"         | common_names
+  placed      | "2"         | common_names + ["after"]
+}
+
+fn Version.keep_own(self, params: [Param]) -> List<Param> {
+  params.filter(it => @names.has(it.name))
+}
+
+fn version_for(guests: Guests) -> Version {
+  if guests.list.all(guest => guest.place == last_place) { :unplaced } else { :placed }
+}
+
+fn version_in(params: [Param]) -> Version {
+  if params.has(param("v", Version.placed.number)) { :placed } else { :unplaced }
+}
+
+fn param(name: Str, value: Str) -> Param { Param { name, value } }
 
 // What follows the page's path in a link to these choices.
 pub fn ending_for(choices: Choices) -> Text {
   if choices == Choices {} { "" } else { "#{url.build_query(sealed(describe(choices)))}" }
 }
 
-fn param(name: Str, value: Str) -> Param { Param { name, value } }
-
 fn describe(choices: Choices) -> List<Param> {
-  // Only version 2 says where the guests are, and a speech that doesn't need it keeps its old link.
-  has_places = choices.guests.list.any(guest => guest.place != last_place)
+  version = version_for(choices.guests)
 
   // The first name is one letter long, so that a link is known for ours wherever it's been cut.
   var params: List<Param> = [
-    param("v", if has_places { "2" } else { "1" }),
+    param("v", version.number),
     param("legs", "{choices.pattern.flare}"),
     param("rows", "{choices.pattern.row_count}"),
     param("ramble", "{choices.ramble}"),
@@ -33,12 +54,13 @@ fn describe(choices: Choices) -> List<Param> {
   }
 
   for guest in choices.guests.list {
-    params += [param("who", guest.wording.name), param("says", guest.wording.text)]
-    if has_places { params.push(param("after", guest.follows().name)) }
+    params.push(param("who", guest.wording.name))
+    params.push(param("says", guest.wording.text))
+    params.push(param("after", guest.follows().name))
     if guest.is_unpicked { params.push(param("unpicked", guest.wording.name)) }
   }
 
-  params
+  version.keep_own(params)
 }
 
 // Without a checksum, a link that was cut short or mistyped could still be a speech, but another
@@ -49,50 +71,25 @@ fn sealed(params: [Param]) -> List<Param> {
 
 // The choices that an address holds, or none if it's damaged or the page would refuse any of them.
 pub fn choices_in(address: Str) -> Choices? {
-  params = own_params(address)
+  fragment = address.cut('#').1 else ""
+  params = own_params(fragment)
   if params.is_empty() {
-    return if is_escaped(address) { none } else { Choices {} }
+    return if is_escaped(fragment) { none } else { Choices {} }
   }
 
-  choices = try choose(params)
+  choices = try read_choices(params)
 
   // This tests the checksum, and that nothing in the link was passed over.
   if sealed(describe(choices)) == params { choices } else { none }
 }
 
+fn own_params(fragment: Str) -> List<Param> {
+  params = url.parse_query(as_query(fragment))
+  version_in(params).keep_own(params)
+}
+
 // Whoever adds a parameter to the end may begin with a ?, and the page's own are all escaped.
-fn params_in(text: Str) -> List<Param> { url.parse_query(text.replace("?", "&")) }
-
-fn own_params(address: Str) -> List<Param> {
-  params = params_in(address.cut('#').1 else return [])
-  has_places = params.has(param("v", "2"))
-  params.filter(it => own_names.has(it.name) or (has_places and it.name == "after"))
-}
-
-// A link whose = have been escaped reads as names with no values, which have ours inside them. It
-// may have been cut in the middle of its first escape.
-fn is_escaped(address: Str) -> Bool {
-  fragment = address.cut('#').1 else return false
-  params_in(escaped_just_once(fragment))
-    .flat_map(it => params_in(it.name))
-    .any(it => it.name is "v" | "v%" | "v%2" | "v%3" or (own_names.has(it.name) and it.value != ""))
-}
-
-// Each further escaping has only put 25 after a %.
-fn escaped_just_once(text: Str) -> Text {
-  var once = ""
-  for i, piece in text.split('%').list() {
-    var rest = piece
-    if i > 0 {
-      once.push('%')
-      while rest.strip_prefix("25") is some(shorter) { rest = shorter }
-    }
-
-    once.add(rest)
-  }
-
-  once
-}
+fn as_query(text: Str) -> Text { text.replace("?", "&") }
 
 fn values(params: [Param], name: Str) -> List<Text> {
   params.filter(it => it.name == name).map(it => it.value)
@@ -100,22 +97,8 @@ fn values(params: [Param], name: Str) -> List<Text> {
 
 fn number(params: [Param], name: Str) -> Int? { (try values(params, name).first()).to_int() }
 
-// Makes each choice as a visitor would, so that a link is held to the same rules as the form.
-fn choose(params: [Param]) -> Choices? {
-  (thanks, unpicked) = (values(params, "says"), values(params, "unpicked"))
-  var guests = Guests()
-  for seat, name in values(params, "who") {
-    if guests.is_full() { return none }
-    guests.add(Wording(name, try thanks.get(seat))) catch _ { return none }
-    if unpicked.has(name) { guests.unpick_or_restore(seat) }
-    place = values(params, "after").get(seat) else continue
-    var at = seat
-    while guests.list[at].follows().name != place {
-      if not guests.can_move(at, :earlier) { return none }
-      at = guests.move(at, :earlier)
-    }
-  }
-
+fn read_choices(params: [Param]) -> Choices? {
+  unpicked = values(params, "unpicked")
   Choices {
     pattern: Trousers {
       flare: try Flare.of(try number(params, "legs")),
@@ -123,6 +106,61 @@ fn choose(params: [Param]) -> Choices? {
     },
     ramble: try Ramble.of(try number(params, "ramble")),
     his_unpicked: his_topics.filter(topic => topic.can_unpick and unpicked.has(topic.name)),
-    guests,
+    guests: try read_guests(params, unpicked),
   }
+}
+
+// Adds, unpicks and moves each guest as a visitor would, so that a link is held to the same rules.
+fn read_guests(params: [Param], unpicked: [Text]) -> Guests? {
+  (thanks, places) = (values(params, "says"), values(params, "after"))
+  var guests = Guests()
+  for seat, name in values(params, "who") {
+    if guests.is_full() { return none }
+    guests.add(Wording(name, try thanks.get(seat))) catch _ { return none }
+    if unpicked.has(name) { guests.unpick_or_restore(seat) }
+    if places.get(seat) is some(paragraph) { guests = try moved_to_follow(guests, seat, paragraph) }
+  }
+
+  guests
+}
+
+// Presses Earlier until a guest follows the paragraph of this name, or gives none if they can't.
+fn moved_to_follow(take guests: Guests, seat: Size, paragraph: Str) -> Guests? {
+  var at = seat
+  while guests.list[at].follows().name != paragraph {
+    if not guests.can_move(at, :earlier) { return none }
+    at = guests.move(at, :earlier)
+  }
+
+  guests
+}
+
+// Escaped, "v=1" is "v%3D1", and escaped again it's "v%253D1". A link that's cut before the D, or
+// in the middle of a 25, has no = to be known by, and unescapes to one of these.
+const stubs: List<Text> = ["v", "v%", "v%2", "v%3"]
+
+// Whether this was one of our links until a program that passed it on escaped its =, as in
+// "v%3D1%26legs%3D2". Then it has no parameter of ours, but does once its names are unescaped.
+fn is_escaped(fragment: Str) -> Bool {
+  params = url.parse_query(as_query(unescaped(without_values(fragment))))
+  params.any(it => stubs.has(it.name) or (common_names.has(it.name) and it.value != ""))
+}
+
+// A value that still has its = is someone else's, whatever it holds, as in "next=%2Fwatch%3Fv%3D1".
+fn without_values(fragment: Str) -> Text {
+  as_query(fragment).split('&').list().map(pair => pair.cut('=').0).join("&")
+}
+
+// Undoes any number of rounds of escaping. Each after the first has only put 25 after every %.
+fn unescaped(text: Str) -> Text {
+  pieces = text.split('%').list()
+  var plain = Text(pieces[0])
+  for piece in pieces[1..] {
+    var rest = piece
+    while rest.strip_prefix("25") is some(shorter) { rest = shorter }
+    escape = "%{rest}"
+    plain.add(escape.percent_decode() else escape)
+  }
+
+  plain
 }

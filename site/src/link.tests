@@ -36,6 +36,19 @@ test "a link that's cut anywhere, or has any character lost or changed, is refus
   }
 }
 
+test is_escaped {
+  "v%3D1%26legs%3D2"       => true
+  "v%253D1%2526legs%253D2" => true
+  "utm%3Dx%3Flegs%3D2"     => true
+  "v%25253"                => true
+  "v%2"                    => true
+  "v%4"                    => false
+  "who%3D"                 => false
+  "after%3Dagent"          => false
+  "next=%2Fwatch%3Fv%3D1"  => false
+  ""                       => false
+}
+
 // What a program that passes a link on may do to it. It always escapes =.
 data Escaping { also_percent: Bool, also_ampersand: Bool, also_plus: Bool, is_lower_case: Bool }
 
@@ -86,7 +99,8 @@ test "nor is one of our names inside another parameter, or an escaped one beside
 
 // Edits a link, and gives it the right checksum again.
 pub fn forged(address: Str, from: Str, to: Str) -> Text {
-  params = own_params(address.replace(from, to)).filter(it => it.name != "check")
+  fragment = address.replace(from, to).cut('#').1 else panic("that isn't a link")
+  params = own_params(fragment).filter(it => it.name != "check")
   "/#{url.build_query(sealed(params))}"
 }
 
