@@ -2,6 +2,7 @@
 import ./cloth
 import ./geometry { Point, point }
 import ./grip
+import ./labels
 import ./layout { ankles }
 import ./names { Wish }
 import ./needlework { EndKnot, FrenchKnot, Thread }
@@ -15,13 +16,16 @@ const width = 340.0
 const top = y_of(waist)
 const bottom = y_of(0)
 
-// Guests can make the speech so long that the lines leave no room for labels on their left.
-live is_steep = plot.x_of(sampler.tonight, sampler.tonight_in(drainpipes).length()) < 180.0
+// The graph's box starts this far down the stage, which is below the sliders.
+const box_top = 230.0
+
+live drainpipes_end = plot.end_of(sampler.tonight_in(drainpipes))
+live flares_end = plot.end_of(sampler.tonight_in(flares))
 
 pub view Graph() {
   <svg
     class="graph"
-    viewBox="0 230 {width} {cloth.stage_bottom - 230.0}"
+    viewBox="0 {box_top} {width} {cloth.stage_bottom - box_top}"
     font-size={cloth.panel.type_size}
     role="img"
     aria-label="A graph of the hem's height through the speech"
@@ -37,7 +41,8 @@ pub view Graph() {
     <Comparison flare={drainpipes}/>
     <Comparison flare={flares}/>
     <Purchase/>
-    <Paces/>
+    <Pace part="thigh" height={thigh} at={labels.for_thigh(@drainpipes_end)}/>
+    <Pace part="shin" height={shin} at={labels.for_shin(@flares_end)}/>
     <Tonight/>
   </svg>
 }
@@ -97,59 +102,25 @@ view Axes() {
 // The same speech in another cut of trousers.
 view Comparison(flare: Flare) {
   evening = sampler.tonight_in(flare)
-  label = plot.point_at(evening, evening.length() * 9 / 10)
+  label = labels.for_cut(plot.point_at(evening, evening.length() * 9 / 10))
 
   <g class="comparison" data-style={style_name(flare)}>
     <path d={plot.curve(evening, evening.length())}/>
-    // Any further left, "drainpipes" would cross the axis.
-    <text x={max(label.x, left + 78.0)} y={label.y}>{style_name(flare)}</text>
+    <text x={label.x} y={label.y}>{style_name(flare)}</text>
   </g>
 }
 
 // A bracket over the part of the speech that he'd say in flares, and not in drainpipes.
 view Purchase() {
-  from = plot.x_of(sampler.tonight, sampler.tonight_in(drainpipes).length())
-  to = plot.x_of(sampler.tonight, sampler.tonight_in(flares).length())
+  (from, to) = (@drainpipes_end.x, @flares_end.x)
+  (label, anchor) = labels.for_bracket(@drainpipes_end, @flares_end)
 
   if from < to {
     <g class="purchase">
       <path d="M{from} {top - 3.0}V{top - 11.0}H{to}V{top - 3.0}"/>
-      if @is_steep {
-        <text x={(from + to) / 2.0} y={top - 15.0} text-anchor="middle">"flares buy him this"</text>
-      } else {
-        <text x={from - 13.0} y={top - 8.0} text-anchor="end">"flares buy him this"</text>
-      }
+      <text x={label.x} y={label.y} text-anchor={anchor}>"flares buy him this"</text>
     </g>
   }
-}
-
-view Paces() {
-  // A short speech keeps the lines low, and they'd run through the shin's usual label.
-  live lowest = sampler.tonight_in(flares)
-  live is_corner_free = plot.point_at(@lowest, @lowest.length()).y < y_of(knee) - 20.0
-
-  <Pace
-    part="thigh"
-    height={thigh}
-    at={
-      if @is_steep {
-        point(right - 90.0, y_of(thigh) + 18.0)
-      } else {
-        point(left + 7.0, y_of(thigh) - 24.0)
-      }
-    }
-  />
-  <Pace
-    part="shin"
-    height={shin}
-    at={
-      if @is_corner_free {
-        point(right - 90.0, y_of(shin))
-      } else {
-        point(left + 7.0, y_of(knee) - 24.0)
-      }
-    }
-  />
 }
 
 view Pace(part: Str, height: Height, at: Point) {
@@ -168,6 +139,6 @@ view Tonight() {
   <Thread class="rise wool" d={plot.curve(sampler.tonight, playback.said)}/>
   <g class="now"><FrenchKnot floss={:gold} x={@now.x} y={@now.y} size={6.0}/></g>
   if sampler.outcome is :gives_out(_, _) {
-    <EndKnot at={plot.point_at(sampler.tonight, sampler.tonight.length())}/>
+    <EndKnot at={plot.end_of(sampler.tonight)}/>
   }
 }

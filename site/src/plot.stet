@@ -24,6 +24,8 @@ pub fn point_at(evening: Evening, said: Length) -> Point {
   point(x_of(evening, said), y_of(hem_height(hem_after(evening.rows, said), evening.rows.size)))
 }
 
+pub fn end_of(evening: Evening) -> Point { point_at(evening, evening.length()) }
+
 // The hem's rise as far as `said`, with a straight line for each row.
 pub fn curve(evening: Evening, said: Length) -> Text {
   var path = "", drawn = 0
