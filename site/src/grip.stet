@@ -1,5 +1,9 @@
 // Tells a tap or a slide, which moves the graph or a slider, from a scroll or a pinch, which
 // doesn't. A control passes on its pointer's events, and is told whether to follow each one.
+//
+// The graph and the slider each name the four events in their own markup, since no view can be both
+// an <svg> and an <input>. Listeners added from here won't do. Stet holds back a slider's new value
+// unless one of its own handlers set it, so the thumb wouldn't follow a pen.
 import browser { window }
 import ./geometry { Point, point }
 
