@@ -1,7 +1,9 @@
 import test_tabs { css, open_tab, role, wait }
 import ./controls { evening_slider, open_thanking, setting_sliders }
 import ./measuring { is_within_bound, thread_in_trousers, thread_in_words }
-import ./reading { check_focus, is_described_with, used }
+import ./reading {
+  check_focus, check_gives_out, headline, is_described_with, position_in_speech, used,
+}
 import ./samples { ann }
 
 with test_tabs
@@ -20,6 +22,19 @@ test "the page opens at his ankle, and waits there" {
   expect used(tab) == "0 cm"
   expect is_described_with(tab, "his hems at his ankles")
   expect tab.is_visible("Let him speak")
+}
+
+test "the example in README.md gets him to his mother" {
+  tab = open_tab("/")
+  check_gives_out(tab, "mother", "6.3 m")
+  tab.click("Unpick the agent")
+  expect headline(tab) == "The thread lasts, with a scrap to spare."
+  tab.type(evening_slider, "400")
+  expect position_in_speech(tab) == "The end of the speech"
+  expect tab.has_text(css(".verdict"), "still wearing 4 cm of her wool")
+  tab.click("Copy link")
+  link = tab.copied() else panic("nothing was copied")
+  expect link.ends_with("/#v=1&legs=2&rows=32&ramble=7&unpicked=agent&check=f09976d5")
 }
 
 test "dragging through the evening stitches as much as the account says" {
