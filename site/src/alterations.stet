@@ -30,9 +30,7 @@ fn shift<T>(seat: Size, press: PointerEvent, change: fn(edit Guests) -> T) -> T 
 // He has used the same thread afterwards. A change that's refused leaves everything as it was.
 fn alter<T, E>(change: fn(edit Guests) -> T fails E) -> T {
   used = playback.said
-  var guests = sampler.guests
-  outcome = change(edit guests)
-  sampler.set_guests(guests)
+  outcome = sampler.edit_guests(change)
   playback.keep_using(used)
   outcome
 }
