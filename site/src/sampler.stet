@@ -37,6 +37,4 @@ pub fn set_ramble(amount: Ramble) { @choices.ramble = amount }
 pub fn unpick_or_restore(topic: Topic) { @choices.unpick_or_restore(topic) }
 
 // This is for `alterations`, which keeps the rules that go with a change of guests.
-pub fn edit_guests<T, E>(change: fn(edit Guests) -> T fails E) -> T {
-  change(edit @choices.guests)
-}
+pub fn edit_guests<T, E>(change: fn(edit Guests) -> T fails E) -> T { change(edit @choices.guests) }
